@@ -1,0 +1,20 @@
+# Notes
+
+## Open questions about the spec
+- **What if the target loudness would clip?** The spec asks for a target loudness, and only forbids
+  wrapping. Clipping is audible too, so the whole loop is turned down until its peak is at -1 dBFS,
+  and the report says how far short of the target that leaves it.
+- **What if a length in seconds isn't a whole number of samples?** Rounding would give a loop that
+  nobody asked for, so the scene is refused, and the message gives the nearest count of samples.
+- **Is "the frame after the last one" stored?** No. It's the frame that the synthesizer would make
+  next. Storing a copy of the first frame at the end would play it twice, and click.
+
+## Rules that must always hold
+1. My loop holds exactly the number of samples that I asked for.
+2. I can't hear where it loops: the frame after the last one is the first frame of the next pass,
+   and nothing jumps there.
+3. A bed's gain never goes below the minimum or above the maximum that I gave it.
+4. A loud sample never wraps around, and every sample fits in 16 bits.
+5. The same scene file and seed give me the same file, byte for byte.
+6. The loop is as loud as I asked, or else the report tells me that it isn't.
+7. A run that fails leaves my files as they were, and no run overwrites my scene.

@@ -1,0 +1,28 @@
+expect to_pcm(0.0) == 0
+expect to_pcm(0.25) == 8192
+expect to_pcm(-0.25) == -8192
+
+test "a sample beyond full scale stops there" {
+  sample = each(1.0, 1.00002, 2.0, 65536.0, 1e300, F64.infinity())
+  expect to_pcm(sample) == 32767
+  expect to_pcm(-sample) == -32767
+}
+
+test "a louder sample never becomes a quieter one" (a: F64, b: F64) {
+  if a <= b { expect to_pcm(a) <= to_pcm(b) }
+}
+
+test "a small file, byte for byte" {
+  file = to_bytes(Format { frames: 2, rate: 44_100 }, () => Frame { left: 0.25, right: -1.0 })
+  expect file == concat([
+    "RIFF",
+    [44, 0, 0, 0],
+    "WAVEfmt ",
+    [16, 0, 0, 0, 1, 0, 2, 0, 0x44, 0xac, 0, 0, 0x10, 0xb1, 2, 0, 4, 0, 16, 0],
+    "data",
+    [8, 0, 0, 0],
+    [0x00, 0x20, 0x01, 0x80, 0x00, 0x20, 0x01, 0x80],
+  ])
+}
+
+expect header(Format { frames: max_frames, rate: max_rate }).le32(4) == 0xffff_fffc

@@ -1,0 +1,98 @@
+const rain = "rain level -6 swell -12..-3 drift 20s"
+
+// Returns why the scene is refused, after the line's number if there is one.
+fn refusal(text: Str) -> Text {
+  _ = parse(text) catch invalid {
+    return if invalid.line is some(line) { "{line}: {invalid.reason}" } else { invalid.reason }
+  }
+
+  "accepted"
+}
+
+fn frames_in(length: Str, rate: Int) -> Int {
+  parse("length {length}\nrate {rate}\n{rain}").format.frames
+}
+
+test "a scene with every part of the format" {
+  scene = parse(
+    "\u{feff}# A coast\r\nlength 1.5s\r\n\r\nrate\t44100  # CD\nloudness -18.5\nseed 7\n"
+      + "{rain}\n  wind pan -0.5 drift 0.5s swell -80..+20 level 0"
+  )
+
+  expect scene == Scene {
+    format: Format { frames: 66_150, rate: 44_100 },
+    loudness: -18.5,
+    seed: 7,
+    beds: [
+      Bed { kind: :rain, swell: Swell { low: -12.0, level: -6.0, high: -3.0 }, drift: 20.0 },
+      Bed {
+        kind: :wind,
+        swell: Swell { low: -80.0, level: 0.0, high: 20.0 },
+        drift: 0.5,
+        pan: -0.5,
+      },
+    ],
+  }
+}
+
+test "the loudness and the seed are optional" {
+  scene = parse("length 1s\nrate 8000\n{rain}")
+  expect (scene.loudness, scene.seed) == (-23.0, 0)
+}
+
+test "a scene reads back as it was written" (format: Format, lufs: Lufs, seed: u64, bed: Bed) {
+  text = """
+    {bed.kind.name} level {bed.swell.level} swell {bed.swell.low}..{bed.swell.high} drift {bed.drift}s pan {bed.pan}
+    seed {seed}
+    loudness {lufs}
+    length {format.frames} samples
+    rate {format.rate}
+    """
+  if bed.drift.is_finite() {
+    expect parse(text) == Scene { format, loudness: lufs, seed, beds: [bed] }
+  } else {
+    expect parse(text) fails Invalid { line: 1, .. }
+  }
+}
+
+test frames_in {
+  "60s", 48_000                => 2_880_000
+  "0.07s", 48_000              => 3360
+  "0.000125s", 8000            => 1
+  "1 samples", 8000            => 1
+  "1073741814 samples", 48_000 => 1_073_741_814
+}
+
+test "a length that a WAV file can't hold is refused" {
+  length = each("0s", "-1s", "0 samples", "0.00001s", "1073741815 samples", "9000000000s")
+  expect refusal("rate 48000\nlength {length}\n{rain}")
+    == "2: the length must be from 1 to 1073741814 samples, the most that a WAV file holds"
+}
+
+expect refusal("length 0.005s\nrate 44100\n{rain}")
+  == "1: the length isn't a whole number of samples at 44100 Hz. The nearest is `length 221 samples`"
+
+test refusal {
+  ""                                   => "the scene needs a length, such as `length 60s`"
+  "length 1s"                          => "the scene needs a sample rate, such as `rate 48000`"
+  "length 1s\nrate 8000"               => "the scene needs a bed, such as `rain level -6 swell -12..-3 drift 20s`"
+  "\nsnow"                             => "2: expected length, rate, loudness, seed, rain, wind or surf, but found `snow`"
+  "seed 1\nseed 1"                     => "2: the seed is given twice"
+  "length 60"                          => "1: expected a length such as `60s` or `2880000 samples`, but found `60`"
+  "rate"                               => "1: expected a sample rate from 8000 to 384000, but found nothing"
+  "rate 7999"                          => "1: expected a sample rate from 8000 to 384000, but found `7999`"
+  "loudness 1"                         => "1: expected a loudness in LUFS from -60 to 0, but found `1`"
+  "seed -1"                            => "1: expected a whole number from 0 to 18446744073709551615, but found `-1`"
+  "surf level 0"                       => "1: a bed needs a level, a swell and a drift, as in `surf level -6 swell -12..-3 drift 20s`"
+  "rain volume 3"                      => "1: expected level, swell, drift or pan, but found `volume`"
+  "rain level 0 level 0"               => "1: the level is given twice"
+  "rain level"                         => "1: expected decibels from -80 to 20, but found nothing"
+  "rain level nan"                     => "1: expected decibels from -80 to 20, but found `nan`"
+  "rain swell 0..21"                   => "1: expected decibels from -80 to 20, but found `21`"
+  "rain swell 6"                       => "1: expected a swell such as `-12..-3`, but found `6`"
+  "rain swell -3...5"                  => "1: expected a swell such as `-12..-3`, but found `-3...5`"
+  "rain swell -3..-9"                  => "1: expected the swell's minimum before its maximum, but found `-3..-9`"
+  "rain level 0 swell -9..-3 drift 1s" => "1: the level, 0, is outside the swell, -9..-3"
+  "rain drift 0.4s"                    => "1: expected a drift of at least 0.5s, such as `20s`, but found `0.4s`"
+  "rain pan 2"                         => "1: expected a pan from -1 (left) to 1 (right), but found `2`"
+}

@@ -1,0 +1,116 @@
+// Measures a loop's loudness by ITU-R BS.1770, and finds the gain that brings it to a target.
+import math { pi }
+import ./fader { amplitude }
+import ./filter { Filter }
+import ./frame { Frame }
+import ./scene { Lufs }
+import ./wav { Format, Rate }
+
+// The highest that a sample may be, in dBFS. This leaves room for peaks between the samples.
+pub const peak_ceiling = -1.0
+
+// The standard averages blocks of 400 ms, which start every 100 ms. It leaves out the ones below
+// an absolute gate, and then those that are far below the average of the rest.
+const steps_per_second = 10
+const steps_per_block = 4
+const absolute_gate = -70.0
+const relative_gate = -10.0
+
+// A loop of a sample or two has no sound in it, only rounding errors that mustn't be turned up.
+// Those are far below this, and the quietest bed is far above it.
+const silence_lufs = -160.0
+
+// The standard's K-weighting, which it only gives for 48 kHz. These filters equal it there.
+type Weighting { shelf: Filter, high_pass: Filter }
+
+const shelf_high_gain = amplitude(3.999843853973347)
+const shelf_middle_gain = shelf_high_gain.pow(0.4996667741545416)
+const high_pass_gain = 1.004994898714688
+
+fn Weighting.new(rate: Rate) -> Weighting {
+  // A low sample rate warps the shelf, so that a tone would read 0.2 dB low at 8 kHz. This keeps
+  // its midpoint, 1500 Hz, where it is at 48 kHz, and eases its slope to make up for the rest.
+  angle = pi * 1500.0 / F64(rate)
+  standard_angle = pi * 1500.0 / 48_000.0
+  step = (pi * 1681.974450955533 / 48_000.0).tan() * angle.tan() / standard_angle.tan()
+  easing = (sinc(2.0 * angle) / sinc(2.0 * standard_angle)).sqrt()
+  Weighting {
+    shelf: Filter.new(rate, step.atan() * F64(rate) / pi, 0.7071752369554196 * easing),
+    high_pass: Filter.new(rate, 38.13547087602444, 0.5003270373238773),
+  }
+}
+
+fn sinc(angle: F64) -> F64 { angle.sin() / angle }
+
+fn Weighting.apply(edit self, input: Frame) -> Frame {
+  bands = @shelf.split(input)
+  shelved = bands.low + bands.middle * shelf_middle_gain + bands.high * shelf_high_gain
+  @high_pass.split(shelved).high * high_pass_gain
+}
+
+// The weighted power of each block of a loop, and its highest sample.
+pub type Measurement { powers: List<F64>, pub readonly peak: F64 }
+
+// `next_frame` has to play the loop round and round. Blocks span the loop point, as they do for a
+// listener, so even a loop that's shorter than one block has a loudness.
+pub fn measure(format: Format, next_frame: fn() -> Frame) -> Measurement {
+  var weighting = Weighting.new(format.rate)
+  for _ in 0..format.rate / 2 { _ = weighting.apply(next_frame()) }  // The filters have to settle.
+
+  count = max(format.frames * steps_per_second / format.rate, 1)
+  var steps = List<F64>(), peak = 0.0
+  for step in 0..count {
+    size = format.frames * (step + 1) / count - format.frames * step / count
+    var energy = 0.0
+    for _ in 0..size {
+      frame = next_frame()
+      peak = max(peak, frame.peak())
+      energy += weighting.apply(frame).power()
+    }
+
+    steps.push(energy / F64(size))
+  }
+
+  powers = List.filled_by(count, first => {
+    mean(List.filled_by(steps_per_block, offset => steps[(first + offset) % count]))
+  })
+
+  Measurement { powers, peak }
+}
+
+// Returns the loudness in LUFS after a gain in decibels, or none if no block passes the gate.
+pub fn Measurement.loudness(self, gain: F64) -> F64? {
+  audible = @powers.filter(power => lufs(power) + gain > absolute_gate)
+  if audible.is_empty() { return none }
+  threshold = lufs(mean(audible)) + relative_gate
+  lufs(mean(audible.filter(power => lufs(power) > threshold))) + gain
+}
+
+// How a mix is normalized. Each gain is in decibels.
+pub type Normalization =
+  | on_target(F64)
+  | held_by_peak(F64)  // The target would take the peak above the ceiling.
+  | silent
+
+pub fn Measurement.normalize(self, target: Lufs) -> Normalization {
+  ungated = lufs(mean(@powers))
+  if ungated < silence_lufs { return :silent }
+
+  // Gating only raises the loudness, so this first gain is high enough. Lowering it can put more
+  // blocks under the absolute gate, so it's corrected until that stops happening.
+  var gain = target - ungated
+  loop {
+    excess = (@loudness(gain) else panic("the target is above the gate")) - target
+    if excess < 0.001 { break }
+    gain -= excess
+  }
+
+  headroom = peak_ceiling - decibels(@peak)
+  if gain <= headroom { :on_target(gain) } else { :held_by_peak(headroom) }
+}
+
+pub fn decibels(factor: F64) -> F64 { 20.0 * factor.log10() }
+
+fn lufs(power: F64) -> F64 { 10.0 * power.log10() - 0.691 }
+
+fn mean(values: [F64]) -> F64 { values.sum() / F64(values.size) }

@@ -1,0 +1,70 @@
+import math { tau }
+import ./fader
+
+// Measures a loop of a tone in both channels, which plays each level in dBFS for as many seconds.
+fn measure_tone(rate: Rate, hertz: F64, parts: [(F64, Int)]) -> Measurement {
+  heights = parts.flat_map(((level, seconds)) => List.filled(seconds, amplitude(level)))
+  var position = 0
+  measure(Format { frames: heights.size * rate, rate }, () => {
+    sample =
+      heights[position / rate % heights.size] * (tau * hertz * F64(position) / F64(rate)).sin()
+    position += 1
+    Frame { left: sample, right: sample }
+  })
+}
+
+fn reads(measurement: Measurement, expected: F64) -> Bool {
+  measurement.loudness(0.0) is some(found) and found.is_near(expected, 0.1)
+}
+
+test "a 1 kHz tone at -23 dBFS reads as -23 LUFS, at any rate" {
+  tone = measure_tone(each(8000, 44_100, 48_000, 384_000), 1000.0, [(-23.0, 1)])
+  expect reads(tone, -23.0)
+  expect decibels(tone.peak).is_near(-23.0, 0.01)
+}
+
+test "low tones count for less, and high tones for more" {
+  expect reads(measure_tone(48_000, 20.0, [(-20.0, 1)]), -33.97)
+  expect reads(measure_tone(48_000, 10_000.0, [(-20.0, 1)]), -16.65)
+}
+
+// These are cases 4 and 5 of EBU Tech 3341.
+test "the gates leave out quiet stretches, but not moderate ones" {
+  quiet = [(-72.0, 10), (-36.0, 10), (-23.0, 60), (-36.0, 10), (-72.0, 10)]
+  expect reads(measure_tone(8000, 1000.0, quiet), -23.0)
+  expect reads(measure_tone(8000, 1000.0, [(-26.0, 20), (-20.0, 20), (-26.0, 20)]), -23.0)
+  expect measure_tone(8000, 1000.0, [(-71.0, 1)]).loudness(0.0) is none
+}
+
+test "normalizing meets the target, unless the peak is at the ceiling" (
+  first: fader.Decibels,
+  rest: List<fader.Decibels>,
+  target: Lufs,
+) {
+  powers = ([first] + rest).map(level => amplitude(level).powi(2))
+  mix = Measurement { powers, peak: 4.0 * (powers.max() else panic("there's a block")).sqrt() }
+  match mix.normalize(target) {
+    :on_target(gain) => {
+      expect mix.loudness(gain) is some(found) and found.is_near(target, 0.001)
+      expect mix.peak * amplitude(gain) <= 0.8913
+    }
+    :held_by_peak(gain) => {
+      expect mix.loudness(gain) is some(found) and found < target + 0.001
+      expect (mix.peak * amplitude(gain)).is_near(0.89125, 1e-5)
+    }
+    :silent => panic("the mix has sound in it")
+  }
+}
+
+test "a target is met even if blocks fall under the absolute gate on the way" {
+  mix = Measurement { powers: [1.0, 0.09, 0.07, 0.05, 0.001, 0.001], peak: 1.0 }
+  expect mix.normalize(-60.0) is :on_target(gain)
+    and mix.loudness(gain) is some(found)
+    and found.is_near(-60.0, 0.001)
+}
+
+test "a loop with no sound in it isn't turned up" {
+  offset = each(0.0, 0.5)
+  still = measure(Format { frames: 1, rate: 8000 }, () => Frame { left: offset, right: offset })
+  expect still.normalize(-23.0) is :silent
+}

@@ -22,3 +22,13 @@ expect Frame { left: 1.0, right: -2.0 } * Frame { left: 3.0, right: 0.5 }
 
 expect Frame { left: 1.0, right: -2.0 }.peak() == 2.0
 expect Frame { left: 1.0, right: -2.0 }.power() == 5.0
+
+// Returns each channel's factor for a position from -1 (left) to 1 (right). Both are 1 in the
+// center, and their power is the same everywhere.
+pub fn panned(position: F64) -> Frame {
+  Frame { left: (1.0 - position).sqrt(), right: (1.0 + position).sqrt() }
+}
+
+expect panned(0.0) == Frame { left: 1.0, right: 1.0 }
+expect panned(-1.0).right == 0.0
+expect panned(0.3).power().is_near(2.0, 1e-12)

@@ -1,0 +1,127 @@
+// Plays a scene's beds round and round, a frame at a time.
+//
+// The loop has no seam to hide. The noise, gains and tunings depend only on the position in the
+// loop, so they repeat exactly. All that's carried from frame to frame is ringing that dies away,
+// and a mixer starts by playing the loop's end, so its first frame has that ringing in it already.
+import random { Rng }
+import ./fader { Drift, Fader, Surge, amplitude }
+import ./filter { Filter }
+import ./frame { Frame, silence }
+import ./scene { Bed, Kind, Scene }
+import ./wav { Format }
+import ./wind { Wind }
+
+// Gains and tunings are set this often, which is far too often to hear as steps.
+const block_frames = 32
+
+// Anything that rings has to die away completely in this time. The slowest is a track's 30 Hz
+// filter, which falls by 1,100 dB a second.
+const run_up_seconds = 1
+
+type Voice = wind(Wind)
+
+fn Voice.new(kind: Kind, format: Format) -> Voice {
+  match kind {
+    :wind => :wind(Wind.new(format.rate))
+    :rain | :surf => panic("this bed has no voice yet")
+  }
+}
+
+fn Voice.follow(edit self, surge: Surge) {
+  match edit self {
+    :wind(wind) => wind.follow(surge)
+  }
+}
+
+fn Voice.next(edit self, edit rng: Rng) -> Frame {
+  match edit self {
+    :wind(wind) => wind.next(edit rng)
+  }
+}
+
+// A bed that's playing.
+type Track {
+  voice: Voice,
+  drift: Drift,
+  fader: Fader,
+  pan: Frame,
+  noise_seed: u64,
+  rng: Rng,
+  rumble: Filter,
+  factors: Frame = silence,
+}
+
+fn Track.new(bed: Bed, format: Format, take seeds: Rng) -> Track {
+  claim identical(result.fader.swell, bed.swell)
+
+  drift = Drift.new(format, bed.drift, seeds.next())
+  noise_seed = seeds.next()
+  Track {
+    voice: Voice.new(bed.kind, format),
+    drift,
+    fader: Fader.new(bed.swell, drift.at(0)),
+    pan: frame.panned(bed.pan),
+    noise_seed,
+    rng: random.new(noise_seed),
+    rumble: Filter.new(format.rate, 30.0),
+  }
+}
+
+fn Track.start_block(edit self, position: Int) {
+  claim identical(@fader.swell, old @fader.swell)
+
+  surge = @drift.at(position)
+  @fader.move_to(surge)
+  @factors = @pan * amplitude(@fader.gain)
+  @voice.follow(surge)
+
+  // Each block has its own random numbers, so that it's the same on every pass.
+  @rng = random.stream(@noise_seed, position / block_frames)
+}
+
+// Rumble that's too low to hear is taken out, since it would only use up headroom.
+fn Track.next(edit self) -> Frame { @rumble.split(@voice.next(edit @rng)).high * @factors }
+
+pub type Mixer { format: Format, tracks: List<Track>, position: Int }
+  claim 0 <= @position < @format.frames
+
+// Returns a mixer whose next frame is the loop's first.
+pub fn Mixer.new(scene: Scene) -> Mixer {
+  claim result.format == scene.format and result.position == 0
+
+  tracks = List.filled_by(scene.beds.size, index => {
+    Track.new(scene.beds[index], scene.format, seeds_for(scene, index))
+  })
+
+  // The run-up starts where a block does. In a short loop, it goes round many times.
+  run_up = run_up_seconds * scene.format.rate
+  start = (-run_up).floor_mod(scene.format.frames)
+  var mixer = Mixer { format: scene.format, tracks, position: start - start % block_frames }
+  for _ in 0..run_up { _ = mixer.next() }
+  while mixer.position != 0 { _ = mixer.next() }
+  mixer
+}
+
+// A bed's seeds go by its place among its own kind, so adding wind doesn't change the rain.
+fn seeds_for(scene: Scene, index: Int) -> Rng {
+  kind = scene.beds[index].kind
+  var kind_seeds = random.stream(scene.seed, Int(kind))
+  random.stream(kind_seeds.next(), scene.beds[..index].count(bed => bed.kind == kind))
+}
+
+pub fn Mixer.next(edit self) -> Frame {
+  claim @format == old @format
+  claim @position == (old @position + 1) % @format.frames
+
+  var mix = silence
+  for edit track in @tracks {
+    if @position % block_frames == 0 { track.start_block(@position) }
+    mix += track.next()
+  }
+
+  @position = if @position + 1 == @format.frames { 0 } else { @position + 1 }
+  mix
+}
+
+// Returns each bed's fader, in the scene's order.
+pub fn Mixer.faders(self) -> List<Fader> { @tracks.map(track => track.fader) }

@@ -1,0 +1,114 @@
+import ./fader { Swell }
+import ./loudness
+import ./wav { Rate, to_pcm }
+
+const kinds: List<Kind> = [:wind]
+
+type ShortLoop = Int where 1 <= it <= 20_000
+
+fn steady(kind: Kind, level: F64 = 0.0) -> Bed {
+  Bed { kind, swell: Swell { low: level, level, high: level }, drift: 2.0 }
+}
+
+fn scene_of(beds: List<Bed>, frames: Int, rate: Rate = 8000, seed: u64 = 1) -> Scene {
+  Scene { format: Format { frames, rate }, seed, beds }
+}
+
+fn play(scene: Scene, passes: Int = 1) -> List<Frame> {
+  var mixer = Mixer.new(scene)
+  List.filled_by(passes * scene.format.frames, _ => mixer.next())
+}
+
+fn are_alike(first: [Frame], second: [Frame]) -> Bool {
+  require first.size == second.size
+
+  List.filled_by(first.size, i => (first[i] - second[i]).peak()).all(gap => gap < 1e-10)
+}
+
+// The mixer isn't reset between passes, so the second really does follow on from the first.
+test "the second pass is the same as the first" (
+  first: Bed,
+  second: Bed,
+  frames: ShortLoop,
+  seed: u64,
+) {
+  beds = [first, second].map(bed => Bed { ..bed, kind: :wind })
+  sound = play(scene_of(beds, frames, seed: seed), 2)
+  expect are_alike(sound[..frames], sound[frames..])
+}
+
+test "the frame after the last is the first, to the sample" {
+  rate = each(8000, 44_100, 384_000)
+  frames = each(1, 31, 32, 33, rate - 1, rate, rate + 17)
+  var mixer = Mixer.new(scene_of(kinds.map(kind => steady(kind)), frames, rate))
+  first = mixer.next()
+  for _ in 1..frames { _ = mixer.next() }
+  after_last = mixer.next()
+  expect to_pcm(after_last.left) == to_pcm(first.left)
+  expect to_pcm(after_last.right) == to_pcm(first.right)
+}
+
+// A sound can repeat exactly and still click or jump each time, so this looks for the harm itself.
+// It adds up many seeds, in which a seam would stand out from chance.
+test "the loop point sounds like any other moment" {
+  set_time_limit(120s)
+  bed = Bed { kind: each(kinds), swell: Swell { low: -20.0, level: -10.0, high: 0.0 }, drift: 1.0 }
+  frames = 12_007
+  var click = 0.0, jump = 0.0
+  for seed in 0..40 {
+    sound = play(scene_of([bed], frames, seed: u64(seed)))
+    around = sound[frames - 200..] + sound[..200]
+
+    // A click is a sharper bend in the wave than those beside it.
+    bends = List.filled_by(398, i => (around[i] - around[i + 1] * 2.0 + around[i + 2]).power())
+    click += (bends[198] + bends[199]) / 2.0 / (bends.sum() / 398.0) / 40.0
+
+    before = around[..200].sum(frame => frame.power())
+    after = around[200..].sum(frame => frame.power())
+    jump += (10.0 * (after / before).log10()).abs() / 40.0
+  }
+
+  expect 0.5 < click < 1.6
+  expect jump < 2.5  // decibels
+}
+
+test "what's heard of a bed stays in its swell, and its fader says how far it went" {
+  kind = each(kinds)
+  swelling =
+    scene_of([Bed { ..steady(kind), swell: Swell { low: -18.0, level: -6.0, high: -3.0 } }], 40_000)
+  heard = play(swelling)
+  plain = play(scene_of([steady(kind)], 40_000))
+  gains = List.filled_by(40_000, i => loudness.decibels(heard[i].peak() / plain[i].peak()))
+  lowest = gains.min() else panic("there are frames")
+  highest = gains.max() else panic("there are frames")
+  expect -18.0 <= lowest < -12.0 and -4.5 < highest <= -3.0
+
+  var mixer = Mixer.new(swelling)
+  for _ in 0..40_000 { _ = mixer.next() }
+  fader = mixer.faders()[0]
+  expect fader.lowest.is_near(lowest, 1e-9) and fader.highest.is_near(highest, 1e-9)
+}
+
+test "a mix is the sum of its beds, each as it sounds alone" {
+  beds = kinds.map(kind => steady(kind, -3.0 * F64(Int(kind))))
+  alone = beds.map(bed => play(scene_of([bed], 500)))
+  sum = List.filled_by(500, i => Frame {
+    left: alone.sum(sound => sound[i].left),
+    right: alone.sum(sound => sound[i].right),
+  })
+
+  expect are_alike(play(scene_of(beds.reversed(), 500)), sum)
+}
+
+test "another seed, or a second bed of the same kind, is a different sound" {
+  bed = steady(each(kinds))
+  one = play(scene_of([bed], 500))
+  expect play(scene_of([bed], 500)) == one
+  expect not are_alike(play(scene_of([bed], 500, seed: 2)), one)
+  expect not are_alike(play(scene_of([bed, bed], 500)), one.map(frame => frame * 2.0))
+}
+
+test "a bed that's panned left isn't heard on the right" {
+  sound = play(scene_of([Bed { ..steady(each(kinds)), pan: -1.0 }], 500))
+  expect sound.all(frame => frame.right == 0.0 and frame.left != 0.0)
+}

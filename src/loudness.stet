@@ -89,7 +89,7 @@ pub fn Measurement.loudness(self, gain: F64) -> F64? {
 // How a mix is normalized. Each gain is in decibels.
 pub type Normalization =
   | on_target(F64)
-  | held_by_peak(F64)  // The target would take the peak above the ceiling.
+  | held_by_peak(gain: F64, shortfall: F64)  // The target would take the peak above the ceiling.
   | silent
 
 pub fn Measurement.normalize(self, target: Lufs) -> Normalization {
@@ -106,7 +106,7 @@ pub fn Measurement.normalize(self, target: Lufs) -> Normalization {
   }
 
   headroom = peak_ceiling - decibels(@peak)
-  if gain <= headroom { :on_target(gain) } else { :held_by_peak(headroom) }
+  if gain <= headroom { :on_target(gain) } else { :held_by_peak(headroom, gain - headroom) }
 }
 
 pub fn decibels(factor: F64) -> F64 { 20.0 * factor.log10() }

@@ -48,8 +48,9 @@ test "normalizing meets the target, unless the peak is at the ceiling" (
       expect mix.loudness(gain) is some(found) and found.is_near(target, 0.001)
       expect mix.peak * amplitude(gain) <= 0.8913
     }
-    :held_by_peak(gain) => {
-      expect mix.loudness(gain) is some(found) and found < target + 0.001
+    :held_by_peak(gain, shortfall) => {
+      expect shortfall > 0.0
+      expect mix.loudness(gain + shortfall) is some(found) and found.is_near(target, 0.001)
       expect (mix.peak * amplitude(gain)).is_near(0.89125, 1e-5)
     }
     :silent => panic("the mix has sound in it")

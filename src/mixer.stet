@@ -51,7 +51,7 @@ type Track {
   factors: Frame = silence,
 }
 
-fn Track.new(bed: Bed, format: Format, take seeds: Rng) -> Track {
+fn Track.new(bed: Bed, format: Format, edit seeds: Rng) -> Track {
   claim identical(result.fader.swell, bed.swell)
 
   drift = Drift.new(format, bed.drift, seeds.next())
@@ -90,7 +90,8 @@ pub fn Mixer.new(scene: Scene) -> Mixer {
   claim result.format == scene.format and result.position == 0
 
   tracks = List.filled_by(scene.beds.size, index => {
-    Track.new(scene.beds[index], scene.format, seeds_for(scene, index))
+    var seeds = seeds_for(scene, index)
+    Track.new(scene.beds[index], scene.format, edit seeds)
   })
 
   // The run-up starts where a block does. In a short loop, it goes round many times.

@@ -1,0 +1,87 @@
+// These tests run the real main on a simulated machine.
+import server/scenarios {
+  CommandResult, check_all_or_nothing, check_concurrent, read_file, read_file_bytes, run_command,
+  write_file,
+}
+
+const beds = "wind level -6 swell -12..-3 drift 1s\nwind level -9 swell -9..-9 drift 1s pan 0.5\n"
+const breeze = "length 0.5s\nrate 8000\nseed 7\n{beds}"
+
+fn with_tool(steps: fn()) {
+  scenarios.run(main, autostart: false, files: [("in", breeze), ("old.wav", "old")], steps)
+}
+
+fn refused(exit_code: u8, message: Str) -> CommandResult {
+  CommandResult { exit_code, stderr: "soundscape: {message}\n" }
+}
+
+test "it saves the loop and prints a report" with scenarios {
+  with_tool(() => {
+    report = """
+      loop      4,000 samples at 8000 Hz (0.5 s), seed 7
+      wind      gain -11.75 to -3.51 dB (swell -12..-3)
+      wind      gain -9.00 to -9.00 dB (swell -9..-9)
+      loudness  -23 LUFS, after a master gain of -0.16 dB
+      peak      -11.26 dBFS (8959 of 32767)
+
+      """
+    expect run_command("in --out a.wav") == CommandResult { stdout: report }
+    expect read_file_bytes("a.wav")?.size == 44 + 4 * 4000
+  })
+}
+
+test "the report says when the target is out of reach" with scenarios {
+  with_tool(() => {
+    write_file("loud", "loudness 0\n{breeze}")
+    expect run_command("loud -o a.wav").stdout.lines()[3..] == [
+      "loudness  12.74 dB short of 0 LUFS, as a master gain above 10.11 dB risks clipping",
+      "peak      -1.00 dBFS (29204 of 32767)",
+    ]
+
+    write_file("dot", "length 1 samples\nrate 8000\n{beds}")
+    expect run_command("dot -o a.wav").stdout.lines()[3..] == [
+      "loudness  silent, as the loop is too short to hold any of this sound",
+      "peak      0 of 32767",
+    ]
+  })
+}
+
+test "the same seed gives the same file, and --seed replaces the scene's" with scenarios {
+  with_tool(() => {
+    for options in ["-o a.wav", "-o b.wav", "-o c.wav --seed 7", "-o d.wav --seed 8"] {
+      expect run_command("in {options}").exit_code == 0
+    }
+
+    expect read_file_bytes("b.wav") == read_file_bytes("a.wav")
+    expect read_file_bytes("c.wav") == read_file_bytes("a.wav")
+    expect read_file_bytes("d.wav") != read_file_bytes("a.wav")
+  })
+}
+
+test "a run that's refused changes no file" with scenarios {
+  with_tool(() => {
+    write_file("wrong", "# A comment\nrate 1")
+    write_file("empty", "")
+    expect run_command("wrong -o old.wav")
+      == refused(1, "line 2: expected a sample rate from 8000 to 384000, but found `1`")
+    expect run_command("empty -o old.wav")
+      == refused(1, "the scene needs a length, such as `length 60s`")
+    expect run_command("absent -o old.wav") == refused(2, "\"absent\": no such file or folder")
+    expect run_command("in -o absent/a.wav")
+      == refused(2, "\"absent/a.wav\": no such file or folder")
+    expect run_command("in -o ./in")
+      == refused(2, "--out is the scene file, which would be overwritten")
+    expect run_command("in").exit_code == 2
+    expect run_command("in -o old.wav --seed -1").exit_code == 2
+    expect read_file("old.wav") == "old"
+    expect read_file("in") == breeze
+  })
+}
+
+test "whatever fails, the output is the old file or the whole new one" with scenarios {
+  with_tool(() => check_all_or_nothing("in -o old.wav"))
+}
+
+test "two runs that save to one file leave one of their loops" with scenarios {
+  with_tool(() => check_concurrent("in -o old.wav", "in -o old.wav --seed 8"))
+}

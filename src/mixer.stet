@@ -7,6 +7,7 @@ import random { Rng }
 import ./fader { Drift, Fader, Surge, amplitude }
 import ./filter { Filter }
 import ./frame { Frame, silence }
+import ./rain { Rain }
 import ./scene { Bed, Kind, Scene }
 import ./wav { Format }
 import ./wind { Wind }
@@ -18,23 +19,26 @@ const block_frames = 32
 // filter, which falls by 1,100 dB a second.
 const run_up_seconds = 1
 
-type Voice = wind(Wind)
+type Voice = rain(Rain) | wind(Wind)
 
 fn Voice.new(kind: Kind, format: Format) -> Voice {
   match kind {
+    :rain => :rain(Rain.new(format.rate))
     :wind => :wind(Wind.new(format.rate))
-    :rain | :surf => panic("this bed has no voice yet")
+    :surf => panic("this bed has no voice yet")
   }
 }
 
 fn Voice.follow(edit self, surge: Surge) {
   match edit self {
+    :rain(rain) => rain.follow(surge)
     :wind(wind) => wind.follow(surge)
   }
 }
 
 fn Voice.next(edit self, edit rng: Rng) -> Frame {
   match edit self {
+    :rain(rain) => rain.next(edit rng)
     :wind(wind) => wind.next(edit rng)
   }
 }

@@ -2,7 +2,7 @@ import ./fader { Swell }
 import ./loudness
 import ./wav { Rate, to_pcm }
 
-const kinds: List<Kind> = [:wind]
+const kinds: List<Kind> = [:rain, :wind]
 
 type ShortLoop = Int where 1 <= it <= 20_000
 
@@ -111,4 +111,12 @@ test "another seed, or a second bed of the same kind, is a different sound" {
 test "a bed that's panned left isn't heard on the right" {
   sound = play(scene_of([Bed { ..steady(each(kinds)), pan: -1.0 }], 500))
   expect sound.all(frame => frame.right == 0.0 and frame.left != 0.0)
+}
+
+test "every kind of bed is about equally loud at the same level, at any rate" {
+  rate = each(8000, 22_050, 96_000)
+  scene = scene_of([steady(each(kinds))], 18 * rate, rate)
+  var mixer = Mixer.new(scene)
+  measured = loudness.measure(scene.format, () => mixer.next())
+  expect measured.loudness(0.0) is some(found) and found.is_near(-19.0, 2.0)
 }

@@ -9,6 +9,7 @@ import ./filter { Filter }
 import ./frame { Frame, silence }
 import ./rain { Rain }
 import ./scene { Bed, Kind, Scene }
+import ./surf { Surf }
 import ./wav { Format }
 import ./wind { Wind }
 
@@ -19,20 +20,21 @@ const block_frames = 32
 // filter, which falls by 1,100 dB a second.
 const run_up_seconds = 1
 
-type Voice = rain(Rain) | wind(Wind)
+type Voice = rain(Rain) | wind(Wind) | surf(Surf)
 
-fn Voice.new(kind: Kind, format: Format) -> Voice {
+fn Voice.new(kind: Kind, format: Format, seed: u64) -> Voice {
   match kind {
     :rain => :rain(Rain.new(format.rate))
     :wind => :wind(Wind.new(format.rate))
-    :surf => panic("this bed has no voice yet")
+    :surf => :surf(Surf.new(format, seed))
   }
 }
 
-fn Voice.follow(edit self, surge: Surge) {
+fn Voice.start_block(edit self, position: Int, surge: Surge) {
   match edit self {
     :rain(rain) => rain.follow(surge)
     :wind(wind) => wind.follow(surge)
+    :surf(surf) => surf.move_to(position)
   }
 }
 
@@ -40,6 +42,7 @@ fn Voice.next(edit self, edit rng: Rng) -> Frame {
   match edit self {
     :rain(rain) => rain.next(edit rng)
     :wind(wind) => wind.next(edit rng)
+    :surf(surf) => surf.next(edit rng)
   }
 }
 
@@ -61,7 +64,7 @@ fn Track.new(bed: Bed, format: Format, edit seeds: Rng) -> Track {
   drift = Drift.new(format, bed.drift, seeds.next())
   noise_seed = seeds.next()
   Track {
-    voice: Voice.new(bed.kind, format),
+    voice: Voice.new(bed.kind, format, seeds.next()),
     drift,
     fader: Fader.new(bed.swell, drift.at(0)),
     pan: frame.panned(bed.pan),
@@ -77,7 +80,7 @@ fn Track.start_block(edit self, position: Int) {
   surge = @drift.at(position)
   @fader.move_to(surge)
   @factors = @pan * amplitude(@fader.gain)
-  @voice.follow(surge)
+  @voice.start_block(position, surge)
 
   // Each block has its own random numbers, so that it's the same on every pass.
   @rng = random.stream(@noise_seed, position / block_frames)

@@ -2,8 +2,6 @@ import ./fader { Swell }
 import ./loudness
 import ./wav { Rate, to_pcm }
 
-const kinds: List<Kind> = [:rain, :wind]
-
 type ShortLoop = Int where 1 <= it <= 20_000
 
 fn steady(kind: Kind, level: F64 = 0.0) -> Bed {
@@ -32,15 +30,14 @@ test "the second pass is the same as the first" (
   frames: ShortLoop,
   seed: u64,
 ) {
-  beds = [first, second].map(bed => Bed { ..bed, kind: :wind })
-  sound = play(scene_of(beds, frames, seed: seed), 2)
+  sound = play(scene_of([first, second], frames, seed: seed), 2)
   expect are_alike(sound[..frames], sound[frames..])
 }
 
 test "the frame after the last is the first, to the sample" {
   rate = each(8000, 44_100, 384_000)
   frames = each(1, 31, 32, 33, rate - 1, rate, rate + 17)
-  var mixer = Mixer.new(scene_of(kinds.map(kind => steady(kind)), frames, rate))
+  var mixer = Mixer.new(scene_of(Kind.all.map(kind => steady(kind)), frames, rate))
   first = mixer.next()
   for _ in 1..frames { _ = mixer.next() }
   after_last = mixer.next()
@@ -52,7 +49,12 @@ test "the frame after the last is the first, to the sample" {
 // It adds up many seeds, in which a seam would stand out from chance.
 test "the loop point sounds like any other moment" {
   set_time_limit(120s)
-  bed = Bed { kind: each(kinds), swell: Swell { low: -20.0, level: -10.0, high: 0.0 }, drift: 1.0 }
+  bed = Bed {
+    kind: each(Kind.all),
+    swell: Swell { low: -20.0, level: -10.0, high: 0.0 },
+    drift: 1.0,
+  }
+
   frames = 12_007
   var click = 0.0, jump = 0.0
   for seed in 0..40 {
@@ -73,7 +75,7 @@ test "the loop point sounds like any other moment" {
 }
 
 test "what's heard of a bed stays in its swell, and its fader says how far it went" {
-  kind = each(kinds)
+  kind = each(Kind.all)
   swelling =
     scene_of([Bed { ..steady(kind), swell: Swell { low: -18.0, level: -6.0, high: -3.0 } }], 40_000)
   heard = play(swelling)
@@ -90,7 +92,7 @@ test "what's heard of a bed stays in its swell, and its fader says how far it we
 }
 
 test "a mix is the sum of its beds, each as it sounds alone" {
-  beds = kinds.map(kind => steady(kind, -3.0 * F64(Int(kind))))
+  beds = Kind.all.map(kind => steady(kind, -3.0 * F64(Int(kind))))
   alone = beds.map(bed => play(scene_of([bed], 500)))
   sum = List.filled_by(500, i => Frame {
     left: alone.sum(sound => sound[i].left),
@@ -101,7 +103,7 @@ test "a mix is the sum of its beds, each as it sounds alone" {
 }
 
 test "another seed, or a second bed of the same kind, is a different sound" {
-  bed = steady(each(kinds))
+  bed = steady(each(Kind.all))
   one = play(scene_of([bed], 500))
   expect play(scene_of([bed], 500)) == one
   expect not are_alike(play(scene_of([bed], 500, seed: 2)), one)
@@ -109,13 +111,13 @@ test "another seed, or a second bed of the same kind, is a different sound" {
 }
 
 test "a bed that's panned left isn't heard on the right" {
-  sound = play(scene_of([Bed { ..steady(each(kinds)), pan: -1.0 }], 500))
+  sound = play(scene_of([Bed { ..steady(each(Kind.all)), pan: -1.0 }], 500))
   expect sound.all(frame => frame.right == 0.0 and frame.left != 0.0)
 }
 
 test "every kind of bed is about equally loud at the same level, at any rate" {
   rate = each(8000, 22_050, 96_000)
-  scene = scene_of([steady(each(kinds))], 18 * rate, rate)
+  scene = scene_of([steady(each(Kind.all))], 18 * rate, rate)
   var mixer = Mixer.new(scene)
   measured = loudness.measure(scene.format, () => mixer.next())
   expect measured.loudness(0.0) is some(found) and found.is_near(-19.0, 2.0)

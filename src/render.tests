@@ -24,7 +24,7 @@ test "the file is as long and as loud as asked, and the report describes it" (
 ) {
   set_time_limit(120s)
   format = Format { frames, rate: 8000 }
-  beds = [first, second].map(bed => Bed { ..bed, kind: :wind })
+  beds = [first, second]
   var file = List<u8>()
   report = render(Scene { format, loudness: target, seed, beds }, bytes => file.extend(bytes))
   expect file.size == 44 + 4 * frames

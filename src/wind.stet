@@ -12,6 +12,7 @@ pub type Wind {
   howl: Filter,
   whistle: Filter,
   whistle_gain: F64 = 0.0,
+  trim: F64 = 1.0,
 }
 
 pub fn Wind.new(rate: Rate) -> Wind {
@@ -30,10 +31,13 @@ pub fn Wind.follow(edit self, surge: Surge) {
 
   // Only a strong gust whistles.
   @whistle_gain = 0.2 * (1.0 + surge).powi(2)
+
+  // Higher tunings let more through, which would add 3 dB to each end of the declared swell.
+  @trim = (-0.5 * surge).exp2()
 }
 
 pub fn Wind.next(edit self, edit rng: Rng) -> Frame {
   air = @noise.next(edit rng)
   tones = @howl.split(air).middle * 1.6 + @whistle.split(air).middle * @whistle_gain
-  @rush.split(@noise.next(edit rng)).low + tones
+  (@rush.split(@noise.next(edit rng)).low + tones) * @trim
 }

@@ -1,0 +1,70 @@
+#!/usr/bin/env python3
+"""Runs the built program on the sample scenes, and checks the files with none of its code."""
+import array
+import hashlib
+import math
+import os
+import subprocess
+import wave
+from pathlib import Path
+
+SCENES = Path(__file__).resolve().parent.parent / "scenes"
+
+# The K-weighting filters for 48 kHz as ITU-R BS.1770 prints them: b0, b1, b2, a1, a2.
+SHELF = (1.53512485958697, -2.69169618940638, 1.19839281085285, -1.69065929318241, 0.73248077421585)
+HIGH_PASS = (1.0, -2.0, 1.0, -1.99004745483398, 0.99007225036621)
+
+
+def render(scene, out):
+    command = [os.environ["PROGRAM"], SCENES / scene, "--out", out]
+    return subprocess.run(command, check=True, capture_output=True, text=True).stdout
+
+
+def mean(values):
+    return sum(values) / len(values)
+
+
+def biquad(samples, b0, b1, b2, a1, a2):
+    x1 = x2 = y1 = y2 = 0.0
+    for x in samples:
+        y = b0 * x + b1 * x1 + b2 * x2 - a1 * y1 - a2 * y2
+        x1, x2, y1, y2 = x, x1, y, y1
+        yield y
+
+
+def loudness(channels):
+    steps = [0.0] * (len(channels[0]) // 4800)
+    for channel in channels:
+        for i, y in enumerate(biquad(biquad(channel, *SHELF), *HIGH_PASS)):
+            steps[i // 4800] += y * y / 32768**2 / 4800
+
+    blocks = [mean(steps[i : i + 4]) for i in range(len(steps) - 3)]
+    audible = [power for power in blocks if 10 * math.log10(power) - 0.691 > -70]
+    threshold = mean(audible) / 10
+    return 10 * math.log10(mean([power for power in audible if power > threshold])) - 0.691
+
+
+report = render("coast.scene", "coast.wav")
+with wave.open("coast.wav") as file:
+    assert file.getparams()[:4] == (2, 2, 48000, 2_880_000), file.getparams()
+    samples = array.array("h", file.readframes(file.getnframes()))
+
+assert os.path.getsize("coast.wav") == 44 + 4 * 2_880_000
+assert f"({max(map(abs, samples))} of 32767)" in report, report
+
+channels = [samples[0::2], samples[1::2]]
+measured = loudness(channels)
+assert abs(measured + 23) < 0.05, measured
+
+# The step over the loop point is no larger than the steps on either side of it.
+for channel in channels:
+    around = channel[-500:] + channel[:500]
+    steps = [abs(after - before) for before, after in zip(around, around[1:])]
+    assert steps[499] <= max(steps[:499] + steps[500:])
+
+# People keep a scene and a seed in place of the file, so a change to this is a change to their sound.
+digest = hashlib.sha256(Path("coast.wav").read_bytes()).hexdigest()
+assert digest == "5832547c2e6be6cac986d0c0cd3bef44cfc0a4db9ab3d98f04a6c981abbbcf1b", digest
+
+render("study.scene", "study.wav")
+assert os.path.getsize("study.wav") == 44 + 4 * 300 * 44100

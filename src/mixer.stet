@@ -55,22 +55,27 @@ type Track {
   noise_seed: u64,
   rng: Rng,
   rumble: Filter,
-  factors: Frame = silence,
+  factors: Frame,
 }
+  // What scales the sound is the fader's gain, which is inside its swell.
+  claim identical(@factors, @pan * amplitude(@fader.gain))
 
 fn Track.new(bed: Bed, format: Format, edit seeds: Rng) -> Track {
   claim identical(result.fader.swell, bed.swell)
 
   drift = Drift.new(format, bed.drift, seeds.next())
+  fader = Fader.new(bed.swell, drift.at(0))
+  pan = frame.panned(bed.pan)
   noise_seed = seeds.next()
   Track {
     voice: Voice.new(bed.kind, format, seeds.next()),
     drift,
-    fader: Fader.new(bed.swell, drift.at(0)),
-    pan: frame.panned(bed.pan),
+    fader,
+    pan,
     noise_seed,
     rng: random.new(noise_seed),
     rumble: Filter.new(format.rate, 30.0),
+    factors: pan * amplitude(fader.gain),
   }
 }
 
@@ -92,9 +97,16 @@ fn Track.next(edit self) -> Frame { @rumble.split(@voice.next(edit @rng)).high *
 pub type Mixer { format: Format, tracks: List<Track>, position: Int }
   claim 0 <= @position < @format.frames
 
+// Each of the scene's beds has a track, whose gain is held to that bed's own swell.
+spec fn Mixer.obeys(self, scene: Scene) -> Bool {
+  @tracks.size == scene.beds.size
+    and every i in 0..@tracks.size { identical(@tracks[i].fader.swell, scene.beds[i].swell) }
+}
+
 // Returns a mixer whose next frame is the loop's first.
 pub fn Mixer.new(scene: Scene) -> Mixer {
   claim result.format == scene.format and result.position == 0
+  claim result.obeys(scene)
 
   tracks = List.filled_by(scene.beds.size, index => {
     var seeds = seeds_for(scene, index)
@@ -120,6 +132,9 @@ fn seeds_for(scene: Scene, index: Int) -> Rng {
 pub fn Mixer.next(edit self) -> Frame {
   claim @format == old @format
   claim @position == (old @position + 1) % @format.frames
+  claim every scene: Scene {
+    if (old self).obeys(scene) { @obeys(scene) }
+  }
 
   var mix = silence
   for edit track in @tracks {

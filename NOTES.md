@@ -18,3 +18,19 @@
 5. The same scene file and seed give me the same file, byte for byte.
 6. The loop is as loud as I asked, or else the report tells me that it isn't.
 7. A run that fails leaves my files as they were, and no run overwrites my scene.
+
+## Other rules that a user would notice
+- A bed's gain is its own fader, before its pan and the master gain that normalizes the mix. So
+  raising every bed by the same amount changes nothing.
+- Gains move in steps of 32 samples.
+- A drift is adjusted to fit the loop. If it's longer than the loop, the bed still swells in each
+  pass, so for a constant gain, give the swell the same minimum and maximum.
+- Drift also changes a bed's tone, even at a constant gain: wind rises in pitch, and rain has more
+  drops.
+- Surf's waves are part of its sound and not of its gain, so they come and go whatever its swell is.
+  There's one about every 9 seconds, and a shorter loop has one quick wave.
+- Adding, removing or moving a bed doesn't change the noise in beds of other kinds.
+- A loop of one or two samples may hold no sound. It's then saved as silence, and the report says so.
+- A loop that falls short of its target loudness is still saved, with exit code 0.
+- The output has to be a file, and not a pipe. A run that's interrupted can leave a hidden temporary
+  file beside it, which the next save to that name removes.

@@ -18,7 +18,7 @@ type OutputIsScene {}
 
 // Saves the loop, all or nothing, and returns its report.
 fn save_loop(options: Options) -> Text {
-  claim before io.save_with(_, _, _) { io.is_same_file returned false }
+  claim before io.save_with(out, _, _) { io.is_same_file(options.scene.path(), out) returned false }
 
   var wanted = scene.parse(io.read_text(options.scene.path()))
   if options.seed is some(seed) { wanted.seed = seed }

@@ -26,7 +26,7 @@
 - A drift is adjusted to fit the loop. If it's longer than the loop, the bed still swells in each
   pass, so for a constant gain, give the swell the same minimum and maximum.
 - Drift also changes a bed's tone, even at a constant gain: wind rises in pitch, and rain has more
-  drops.
+  drops. Neither gets louder for it, so that's left to the gain.
 - Surf's waves are part of its sound and not of its gain, so they come and go whatever its swell is.
   There's one about every 9 seconds, and a shorter loop has one quick wave.
 - Adding, removing or moving a bed doesn't change the noise in beds of other kinds.

@@ -12,8 +12,8 @@ That takes a second or two, and prints:
     surf      gain -5.90 to -0.08 dB (swell -6..0)
     wind      gain -19.45 to -3.17 dB (swell -20..-3)
     rain      gain -17.73 to -8.46 dB (swell -18..-8)
-    loudness  -23 LUFS, after a master gain of -4.69 dB
-    peak      -7.02 dBFS (14610 of 32767)
+    loudness  -23 LUFS, after a master gain of -4.65 dB
+    peak      -6.99 dBFS (14659 of 32767)
 
 Add `--seed 8` for another take of the same scene. The exit code is 1 for a mistake in the scene,
 and 2 for a wrong option or a file that can't be read or written.

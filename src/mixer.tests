@@ -91,6 +91,25 @@ test "what's heard of a bed stays in its swell, and its fader says how far it we
   expect fader.lowest.is_near(lowest, 1e-9) and fader.highest.is_near(highest, 1e-9)
 }
 
+// The test above compares a bed with itself, so it can't see the loudness that a change of tone
+// adds. Surf is left out, since its waves come and go whatever its gain is.
+test "from second to second, a bed's loudness ranges no further than its swell" {
+  set_time_limit(120s)
+  reach = each(0.0, 6.0)
+  swell = Swell { low: -reach, level: 0.0, high: reach }
+  bed = Bed { kind: each(Kind.rain, :wind), swell, drift: 15.0 }
+  var mixer = Mixer.new(scene_of([bed], 60 * 44_100, 44_100))
+
+  // The meter settles for half a second before each reading, so 40 of them go round the loop.
+  readings = List.filled_by(40, _ => {
+    second = loudness.measure(Format { frames: 44_100, rate: 44_100 }, () => mixer.next())
+    second.loudness(0.0) else panic("the bed isn't silent")
+  })
+
+  ordered = readings.sorted_by(reading => reading)
+  expect ordered[39] - ordered[0] < 2.0 * reach + 1.0  // Noise varies by up to 1 dB by chance.
+}
+
 test "a mix is the sum of its beds, each as it sounds alone" {
   beds = Kind.all.map(kind => steady(kind, -3.0 * F64(Int(kind))))
   alone = beds.map(bed => play(scene_of([bed], 500)))

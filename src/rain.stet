@@ -10,6 +10,9 @@ import ./white_noise { WhiteNoise }
 // The most drops that ring at once. A new one takes the place of one that has nearly always faded.
 const max_drops = 6
 
+// As measured, this much of ordinary rain's power is in its drops, and the rest is in its hiss.
+const drops_share = 0.4
+
 pub type Rain {
   rate: Rate,
   noise: WhiteNoise,
@@ -18,6 +21,7 @@ pub type Rain {
   distance: Filter,  // Air takes the edge off all but the nearest drops.
   drops: [Drop; max_drops] = [Drop {}; max_drops],
   heaviness: F64 = 1.0,
+  trim: F64 = 1.0,
 }
 
 // A fading tone, as a point that spirals in toward 0. Each frame turns it by `cos` and `sin`.
@@ -34,7 +38,12 @@ pub fn Rain.new(rate: Rate) -> Rain {
 }
 
 // Rain that swells has more drops in it, and isn't just louder.
-pub fn Rain.follow(edit self, surge: Surge) { @heaviness = (0.8 * surge).exp2() }
+pub fn Rain.follow(edit self, surge: Surge) {
+  @heaviness = (0.8 * surge).exp2()
+
+  // More drops carry more power, which would add 1 dB to each end of the declared swell.
+  @trim = 1.0 / (1.0 + drops_share * (@heaviness - 1.0)).sqrt()
+}
 
 pub fn Rain.next(edit self, edit rng: Rng) -> Frame {
   var tap = silence
@@ -44,7 +53,7 @@ pub fn Rain.next(edit self, edit rng: Rng) -> Frame {
   hiss = @hiss.split(@noise.next(edit rng)).high
   var sound = @distance.split(hiss * 0.3 + @patter.split(tap).middle * 3.5).low
   for edit drop in @drops { sound += drop.next() * 0.2 }
-  sound
+  sound * @trim
 }
 
 // Decides whether a drop lands in this frame, if ordinary rain has this many each second.

@@ -64,7 +64,7 @@ for channel in channels:
 
 # People keep a scene and a seed in place of the file, so a change to this is a change to their sound.
 digest = hashlib.sha256(Path("coast.wav").read_bytes()).hexdigest()
-assert digest == "5832547c2e6be6cac986d0c0cd3bef44cfc0a4db9ab3d98f04a6c981abbbcf1b", digest
+assert digest == "20888121f5995262c11b8d030b3cdd8b676508a88f2f9b17ccf4bcf786667fb9", digest
 
 render("study.scene", "study.wav")
 assert os.path.getsize("study.wav") == 44 + 4 * 300 * 44100

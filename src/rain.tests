@@ -1,0 +1,15 @@
+import ./loudness
+import ./wav { Format }
+
+fn loudness_at(surge: Surge, rate: Rate) -> F64 {
+  var rain = Rain.new(rate), rng = random.new(1)
+  rain.follow(surge)
+  measured = loudness.measure(Format { frames: 20 * rate, rate }, () => rain.next(edit rng))
+  measured.loudness(0.0) else panic("rain isn't silent")
+}
+
+test "a downpour changes the rain's tone, and leaves its loudness to the bed's gain" {
+  rate = each(8000, 44_100)
+  usual = loudness_at(0.0, rate)
+  for surge in [-1.0, -0.5, 0.5, 1.0] { expect loudness_at(surge, rate).is_near(usual, 0.2) }
+}

@@ -1,18 +1,15 @@
 import ./fader { Swell }
 import ./frame { Frame }
-import ./scene { Bed, Lufs }
-import ./wav { Format }
+import ./listener { frames_of }
+import ./scene { Bed, Kind, Lufs }
+import ./wav { Format, Rate }
 
 type ShortLoop = Int where 1 <= it <= 10_000
 
-fn frames_of(file: [u8]) -> List<Frame> {
-  List.filled_by((file.size - 44) / 4, i => {
-    Frame { left: sample_at(file, 44 + 4 * i), right: sample_at(file, 46 + 4 * i) }
-  })
-}
-
-fn sample_at(file: [u8], at: Int) -> F64 {
-  F64(i16.wrap(file.le16(at) else panic("the file is cut short"))) / 32767.0
+fn saved_sound(scene: Scene) -> List<Frame> {
+  var file = List<u8>()
+  _ = render(scene, bytes => file.extend(bytes))
+  frames_of(file)
 }
 
 test "the file is as long and as loud as asked, and the report describes it" (
@@ -62,4 +59,86 @@ test "the quietest bed is still brought up to the target" {
   bed = Bed { kind: :wind, swell: Swell { low: -80.0, level: -80.0, high: -80.0 }, drift: 1.0 }
   scene = Scene { format: Format { frames: 8000, rate: 8000 }, beds: [bed] }
   expect render(scene, _ => {}).normalization is :on_target(_)
+}
+
+// Returns how far the saved loop strays from the mixer's at one constant gain, in 16-bit steps. It
+// looks at two passes, so the mixer's frame after the last is compared with the file's first.
+fn steps_from_mix(scene: Scene) -> F64 {
+  var file = List<u8>()
+  factor = match render(scene, bytes => file.extend(bytes)).normalization {
+    :on_target(gain) | :held_by_peak(gain, _) => amplitude(gain)
+    :silent => 0.0
+  }
+
+  sound = frames_of(file)
+  var mixer = Mixer.new(scene), furthest = 0.0
+  for frame in sound + sound {
+    furthest = max(furthest, (frame - mixer.next() * factor).peak())
+  }
+
+  furthest * 32767.0
+}
+
+test "the saved loop, played twice, is the mixer playing on at one gain" (
+  first: Bed,
+  second: Bed,
+  frames: ShortLoop,
+  loudness: Lufs,
+  seed: u64,
+) {
+  set_time_limit(120s)
+  scene = Scene { format: Format { frames, rate: 8000 }, loudness, seed, beds: [first, second] }
+  expect steps_from_mix(scene) < 0.501
+}
+
+test "the saved loop is the mixer's at any rate, on target or held by its peak" {
+  set_time_limit(120s)
+  rate: Rate = each(8000, 44_100, 384_000)
+  format = Format { frames: each(33, rate + 17), rate }
+  beds = Kind.all.map(kind => swelling(kind))
+  expect steps_from_mix(Scene { format, loudness: each(-23.0, 0.0), beds }) < 0.501
+}
+
+fn swelling(kind: Kind) -> Bed {
+  Bed { kind, swell: Swell { low: -16.0, level: -10.0, high: -4.0 }, drift: 1.0 }
+}
+
+// This looks for the harm itself, in the file alone. It adds up many seeds, in which a seam would
+// stand out from chance.
+test "a saved loop has no click, jump or dip where it starts again" {
+  set_time_limit(120s)
+  beds = [swelling(each(Kind.all))]
+  loudness: Lufs = each(-23.0, 0.0)
+  format = Format { frames: 12_007, rate: 8000 }
+
+  // These are the sound's power and how sharply it bends, for 100 ms on each side of the seam.
+  var powers = List.filled(1600, 0.0), bends = List.filled(1600, 0.0)
+  for seed in 0..60 {
+    sound = saved_sound(Scene { format, loudness, seed: u64(seed), beds })
+    around = sound[sound.size - 801..] + sound[..801]
+    power = List.filled_by(1600, i => around[i + 1].power())
+    bend = List.filled_by(1600, i => (around[i] - around[i + 1] * 2.0 + around[i + 2]).power())
+    add_shares(edit powers, power)
+    add_shares(edit bends, bend)
+  }
+
+  expect rise(bends, 799, 801).abs() < 2.0
+
+  // A fade or a jump would show in the 0.5, 5 or 25 ms on one side of the seam.
+  for width in [4, 40, 200] {
+    expect rise(powers, 800 - width, 800).abs() < 1.5
+    expect rise(powers, 800, 800 + width).abs() < 1.5
+  }
+}
+
+// Adds each value's share of their sum to its total, so that a loud take counts no more than
+// others.
+fn add_shares(edit totals: List<F64>, values: [F64]) {
+  sum = values.sum()
+  for i, value in values { totals[i] += value / sum }
+}
+
+// Returns how many decibels the powers from `start` to `end` are above the average of them all.
+fn rise(powers: [F64], start: Int, end: Int) -> F64 {
+  10.0 * (powers[start..end].sum() / F64(end - start) / (powers.sum() / F64(powers.size))).log10()
 }

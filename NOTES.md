@@ -31,6 +31,8 @@
   There's one about every 9 seconds, and a shorter loop has one quick wave.
 - Adding, removing or moving a bed doesn't change the noise in beds of other kinds.
 - A loop of one or two samples may hold no sound. It's then saved as silence, and the report says so.
+- A loop's loudness is what a meter reads as it plays round and round for a minute or more. A meter
+  that reads a short file just once may differ.
 - A loop that falls short of its target loudness is still saved, with exit code 0.
 - The output has to be a file, and not a pipe. A run that's interrupted can leave a hidden temporary
   file beside it, which the next save to that name removes.

@@ -4,7 +4,7 @@ import ./fader { amplitude }
 import ./filter { Filter }
 import ./frame { Frame }
 import ./scene { Lufs }
-import ./wav { Format, Rate }
+import ./wav { Format, FrameCount, Rate }
 
 // The highest that a sample may be, in dBFS. This leaves room for peaks between the samples.
 pub const peak_ceiling = -1.0
@@ -15,6 +15,10 @@ const steps_per_second = 10
 const steps_per_block = 4
 const absolute_gate = -70.0
 const relative_gate = -10.0
+
+// Blocks fall in new places on each pass of a loop, and the gates may take more or fewer of them.
+// So a short loop is measured over as many passes as last this long.
+const min_seconds = 60
 
 // A loop of a sample or two has no sound in it, only rounding errors that mustn't be turned up.
 // Those are far below this, and the quietest bed is far above it.
@@ -57,25 +61,48 @@ pub fn measure(format: Format, next_frame: fn() -> Frame) -> Measurement {
   var weighting = Weighting.new(format.rate)
   for _ in 0..format.rate / 2 { _ = weighting.apply(next_frame()) }  // The filters have to settle.
 
-  count = max(format.frames * steps_per_second / format.rate, 1)
-  var steps = List<F64>(), peak = 0.0
-  for step in 0..count {
-    size = format.frames * (step + 1) / count - format.frames * step / count
-    var energy = 0.0
-    for _ in 0..size {
+  passes = (min_seconds * format.rate).ceil_div(format.frames)
+  count = passes * format.frames * steps_per_second / format.rate
+
+  // Every pass is the same, so it's enough to play one, and note the energy so far at each place
+  // where a step starts in any of them.
+  var marks =
+    List.filled_by(count + steps_per_block, step => step_start(format, step) % format.frames)
+  marks.push(format.frames)
+  marks.sort()
+  var energies = List<F64>(), energy = 0.0, position = 0, peak = 0.0
+  for mark in marks {
+    while position < mark {
       frame = next_frame()
       peak = max(peak, frame.peak())
       energy += weighting.apply(frame).power()
+      position += 1
     }
 
-    steps.push(energy / F64(size))
+    energies.push(energy)
   }
 
+  pass = Pass { frames: format.frames, energy, marks, energies }
   powers = List.filled_by(count, first => {
-    mean(List.filled_by(steps_per_block, offset => steps[(first + offset) % count]))
+    pass.power_between(step_start(format, first), step_start(format, first + steps_per_block))
   })
 
   Measurement { powers, peak }
+}
+
+fn step_start(format: Format, step: Int) -> Int { step * format.rate / steps_per_second }
+
+// The weighted energy of one pass of a loop, and of the frames before each of its sorted marks.
+type Pass { frames: FrameCount, energy: F64, marks: List<Int>, energies: List<F64> }
+
+// Each position has to be at a mark, in any pass.
+fn Pass.power_between(self, start: Int, end: Int) -> F64 {
+  whole_passes = F64(end / @frames - start / @frames)
+  (whole_passes * @energy + @energy_before(end) - @energy_before(start)) / F64(end - start)
+}
+
+fn Pass.energy_before(self, position: Int) -> F64 {
+  @energies[@marks.partition_point(mark => mark < position % @frames)]
 }
 
 // Returns the loudness in LUFS after a gain in decibels, or none if no block passes the gate.

@@ -1,10 +1,14 @@
 import ./fader { Swell }
 import ./frame { Frame }
-import ./listener { frames_of }
+import ./listener { frames_of, measures_as }
 import ./scene { Bed, Kind, Lufs }
 import ./wav { Format, Rate }
 
 type ShortLoop = Int where 1 <= it <= 10_000
+
+// Rounding moves a sample by up to half a step, which doesn't average out in a loop of a few
+// samples. With K-weighting and two channels, it can add this much to the sound's amplitude.
+const rounding = 1.2 / 32767.0
 
 fn saved_sound(scene: Scene) -> List<Frame> {
   var file = List<u8>()
@@ -36,9 +40,6 @@ test "the file is as long and as loud as asked, and the report describes it" (
   expect heard.peak == F64(report.peak) / 32767.0
   expect report.peak <= 29_204  // -1 dBFS
 
-  // Rounding moves a sample by up to half a step, which doesn't average out in a loop of a few
-  // samples. With K-weighting and two channels, it can add this much to the sound's amplitude.
-  rounding = 1.2 / 32767.0
   tolerance = 0.02 + loudness.decibels(1.0 + rounding / amplitude(target))
   match report.normalization {
     :on_target(_) => expect heard.loudness(0.0) is some(found) and found.is_near(target, tolerance)
@@ -53,6 +54,61 @@ test "the file is as long and as loud as asked, and the report describes it" (
     fader = report.faders[index]
     expect bed.swell.low <= fader.lowest <= fader.highest <= bed.swell.high
   }
+}
+
+// Checks what the report says of the file's loudness and peak, by a meter that isn't the program's.
+fn expect_true_report(scene: Scene) {
+  var file = List<u8>()
+  report = render(scene, bytes => file.extend(bytes))
+  sound = frames_of(file)
+  expect sound.map(frame => frame.peak()).max() == F64(report.peak) / 32767.0
+  expect report.peak <= 29_204
+
+  // The program's filters only approximate the standard's response at other rates than 48 kHz.
+  rate = scene.format.rate
+  weighting_error = if rate < 22_050 { 0.15 } else { 0.03 }
+  tolerance = weighting_error + loudness.decibels(1.0 + rounding / amplitude(scene.loudness))
+  match report.normalization {
+    :on_target(_) => expect measures_as(sound, rate, scene.loudness, tolerance)
+    :held_by_peak(_, shortfall) => {
+      expect report.peak == 29_204 and shortfall > 0.0
+      raised = sound.map(frame => frame * amplitude(shortfall))
+      expect measures_as(raised, rate, scene.loudness, tolerance)
+    }
+    :silent => expect sound.size <= 2 and report.peak == 0
+  }
+}
+
+test "a separate meter agrees with the report, at any rate" (
+  first: Bed,
+  second: Bed,
+  frames: ShortLoop,
+  rate: Rate,
+  loudness: Lufs,
+  seed: u64,
+) {
+  set_time_limit(120s)
+  expect_true_report(Scene {
+    format: Format { frames, rate },
+    loudness,
+    seed,
+    beds: [first, second],
+  })
+}
+
+test "a separate meter agrees for each kind of bed at the usual rates, on target and short of it" {
+  set_time_limit(120s)
+  rate: Rate = each(8000, 11_025, 22_050, 44_100, 96_000)
+  format = Format { frames: 3 * rate / 2 + 7, rate }
+  expect_true_report(Scene { format, loudness: each(-60.0, 0.0), beds: [swelling(each(Kind.all))] })
+}
+
+// Measured over one pass, in blocks that were stretched to fit it, these missed by up to 0.9 dB.
+test "a short loop with a wide swell is as loud as asked when it's played over and over" {
+  set_time_limit(120s)
+  bed = Bed { kind: :wind, swell: Swell { low: -70.0, level: -30.0, high: 10.0 }, drift: 1.0 }
+  format = Format { frames: each(4720, 7920), rate: 8000 }
+  expect_true_report(Scene { format, loudness: -40.0, seed: u64(each(0..10)), beds: [bed] })
 }
 
 test "the quietest bed is still brought up to the target" {

@@ -4,6 +4,7 @@ import array
 import hashlib
 import math
 import os
+import re
 import subprocess
 import wave
 from pathlib import Path
@@ -16,7 +17,7 @@ HIGH_PASS = (1.0, -2.0, 1.0, -1.99004745483398, 0.99007225036621)
 
 
 def render(scene, out):
-    command = [os.environ["PROGRAM"], SCENES / scene, "--out", out]
+    command = [os.environ["PROGRAM"], scene, "--out", out]
     return subprocess.run(command, check=True, capture_output=True, text=True).stdout
 
 
@@ -44,7 +45,7 @@ def loudness(channels):
     return 10 * math.log10(mean([power for power in audible if power > threshold])) - 0.691
 
 
-report = render("coast.scene", "coast.wav")
+report = render(SCENES / "coast.scene", "coast.wav")
 with wave.open("coast.wav") as file:
     assert file.getparams()[:4] == (2, 2, 48000, 2_880_000), file.getparams()
     samples = array.array("h", file.readframes(file.getnframes()))
@@ -66,5 +67,16 @@ for channel in channels:
 digest = hashlib.sha256(Path("coast.wav").read_bytes()).hexdigest()
 assert digest == "20888121f5995262c11b8d030b3cdd8b676508a88f2f9b17ccf4bcf786667fb9", digest
 
-render("study.scene", "study.wav")
+render(SCENES / "study.scene", "study.wav")
 assert os.path.getsize("study.wav") == 44 + 4 * 300 * 44100
+
+# A target that's out of reach gives a peak of -1 dBFS, and the printed shortfall is the real one.
+Path("loud.scene").write_text("length 2s\nrate 48000\nloudness -3\nrain level 0 swell -3..3 drift 1s")
+report = render("loud.scene", "loud.wav")
+with wave.open("loud.wav") as file:
+    samples = array.array("h", file.readframes(file.getnframes()))
+
+assert max(map(abs, samples)) == round(32767 * 10 ** (-1 / 20))
+shortfall = float(re.search(r"([0-9.]+) dB short of -3 LUFS", report)[1])
+measured = loudness([samples[0::2] * 10, samples[1::2] * 10])
+assert abs(measured + shortfall + 3) < 0.05, (measured, report)

@@ -3,7 +3,9 @@ import cli
 import io
 import system
 import ./render { render }
-import ./scene { Invalid }
+import ./scene { Invalid, Scene }
+import ./report { Report }
+import ./wav { Format }
 
 // Mixes a scene's rain, wind and surf into a WAV file that loops without a seam.
 data Options {
@@ -19,14 +21,39 @@ type OutputIsScene {}
 // Saves the loop, all or nothing, and returns its report.
 fn save_loop(options: Options) -> Text {
   claim before io.save_with(out, _, _) { io.is_same_file(options.scene.path(), out) returned false }
+  claim if succeeds { fill_file returned _ and fill_file.calls.size == 1 }
 
   var wanted = scene.parse(io.read_text(options.scene.path()))
   if options.seed is some(seed) { wanted.seed = seed }
   if io.is_same_file(options.scene.path(), options.out.path()) { fail OutputIsScene {} }
 
   var report = ""
-  io.save_with(options.out.path(), add => { report = render(wanted, add).text() })
+  io.save_with(options.out.path(), add => { report = fill_file(wanted, add).text() })
   report
+}
+
+// Renders the loop into the file that's being saved, and follows its bytes for the proof.
+fn fill_file(wanted: Scene, add: fn([u8]) fails io.Error) -> Report {
+  var file: ProofOnly<List<u8>> = proof_only([])
+  report = render(wanted, bytes => {
+    add(bytes)
+    file = extended(file, bytes)
+  })
+
+  holds_whole_loop(file, wanted.format)
+  report
+}
+
+fn extended(file: ProofOnly<List<u8>>, bytes: [u8]) -> ProofOnly<List<u8>> {
+  proof_only(file + bytes)
+}
+
+// The file is a 44-byte header and exactly the frames that were asked for, and the header says so.
+fn holds_whole_loop(file: ProofOnly<List<u8>>, format: Format) {
+  proved require file.size == 44 + 4 * format.frames
+  proved require little_endian(file[4..8]) == file.size - 8
+  proved require little_endian(file[24..28]) == format.rate
+  proved require little_endian(file[40..44]) == 4 * format.frames
 }
 
 fn complain(exit_code: u8, message: Str) -> u8 {

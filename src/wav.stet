@@ -72,13 +72,3 @@ pub fn write<E>(format: Format, next_frame: fn() -> Frame, add: fn([u8]) fails E
   add(header(format))
   for _ in 0..format.frames { add(frame_bytes(next_frame())) }
 }
-
-// Collects what `write` writes. A claim can't count a callback's calls, so `write`'s is stated
-// here.
-pub fn to_bytes(format: Format, next_frame: fn() -> Frame) -> List<u8> {
-  claim result.size == 44 + 4 * format.frames
-
-  var file = List<u8>()
-  write(format, next_frame, bytes => file.extend(bytes))
-  file
-}

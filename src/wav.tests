@@ -13,7 +13,9 @@ test "a louder sample never becomes a quieter one" (a: F64, b: F64) {
 }
 
 test "a small file, byte for byte" {
-  file = to_bytes(Format { frames: 2, rate: 44_100 }, () => Frame { left: 0.25, right: -1.0 })
+  var file = List<u8>()
+  frame = Frame { left: 0.25, right: -1.0 }
+  write(Format { frames: 2, rate: 44_100 }, () => frame, bytes => file.extend(bytes))
   expect file == concat([
     "RIFF",
     [44, 0, 0, 0],

@@ -119,6 +119,14 @@ pub type Normalization =
   | held_by_peak(gain: F64, shortfall: F64)  // The target would take the peak above the ceiling.
   | silent
 
+// Returns the master gain, as the factor that scales every frame.
+pub fn Normalization.factor(self) -> F64 {
+  match self {
+    :on_target(gain) | :held_by_peak(gain, _) => amplitude(gain)
+    :silent => 0.0
+  }
+}
+
 pub fn Measurement.normalize(self, target: Lufs) -> Normalization {
   ungated = lufs(mean(@powers))
   if ungated < silence_lufs { return :silent }

@@ -23,6 +23,15 @@ fn save_loop(options: Options) -> Text {
   claim before io.save_with(out, _, _) { io.is_same_file(options.scene.path(), out) returned false }
   claim if succeeds { fill_file returned _ and fill_file.calls.size == 1 }
 
+  // What's rendered is the scene in the file that was named, with nothing but its seed replaced.
+  claim before render(played, _) {
+    any io.read_text(path, _) returned text {
+      path == options.scene.path()
+        and scene.parse(text) returns written
+        and identical(played, Scene { ..written, seed: options.seed else written.seed })
+    }
+  }
+
   var wanted = scene.parse(io.read_text(options.scene.path()))
   if options.seed is some(seed) { wanted.seed = seed }
   if io.is_same_file(options.scene.path(), options.out.path()) { fail OutputIsScene {} }

@@ -22,6 +22,14 @@ const run_up_seconds = 1
 
 type Voice = rain(Rain) | wind(Wind) | surf(Surf)
 
+spec fn Voice.kind(self) -> Kind {
+  match self {
+    :rain(_) => :rain
+    :wind(_) => :wind
+    :surf(_) => :surf
+  }
+}
+
 fn Voice.new(kind: Kind, format: Format, seed: u64) -> Voice {
   match kind {
     :rain => :rain(Rain.new(format.rate))
@@ -60,8 +68,15 @@ type Track {
   // What scales the sound is the fader's gain, which is inside its swell.
   claim identical(@factors, @pan * amplitude(@fader.gain))
 
+// The track has the bed's kind of sound and its pan, and its gain is held to the bed's own swell.
+spec fn Track.plays(self, bed: Bed) -> Bool {
+  @voice.kind() == bed.kind
+    and identical(@pan, frame.panned(bed.pan))
+    and identical(@fader.swell, bed.swell)
+}
+
 fn Track.new(bed: Bed, format: Format, edit seeds: Rng) -> Track {
-  claim identical(result.fader.swell, bed.swell)
+  claim result.plays(bed)
 
   drift = Drift.new(format, bed.drift, seeds.next())
   fader = Fader.new(bed.swell, drift.at(0))
@@ -97,10 +112,9 @@ fn Track.next(edit self) -> Frame { @rumble.split(@voice.next(edit @rng)).high *
 pub type Mixer { format: Format, tracks: List<Track>, position: Int }
   claim 0 <= @position < @format.frames
 
-// Each of the scene's beds has a track, whose gain is held to that bed's own swell.
-spec fn Mixer.obeys(self, scene: Scene) -> Bool {
-  @tracks.size == scene.beds.size
-    and every i in 0..@tracks.size { identical(@tracks[i].fader.swell, scene.beds[i].swell) }
+// Each of the scene's beds has a track, in the same order.
+pub spec fn Mixer.obeys(self, scene: Scene) -> Bool {
+  @tracks.size == scene.beds.size and every i in 0..@tracks.size { @tracks[i].plays(scene.beds[i]) }
 }
 
 // Returns a mixer whose next frame is the loop's first.

@@ -1,8 +1,7 @@
 // Turns a scene into a normalized WAV file. It plays the loop twice, once to measure it and once
 // to write it, so that hours of sound never have to be held in memory.
-import ./fader { amplitude }
-import ./loudness
-import ./mixer { Mixer }
+import ./loudness { Measurement }
+import ./playback { Playback, mix_at }
 import ./report { Report }
 import ./scene { Scene }
 import ./wav
@@ -12,16 +11,24 @@ pub fn render<E>(scene: Scene, add: fn([u8]) fails E) -> Report fails E uses not
   claim before wav.write(format, _, _) { format == scene.format }
   claim if succeeds { wav.write returned _ and wav.write.calls.size == 1 }
 
-  var trial = Mixer.new(scene)
-  measured = loudness.measure(scene.format, () => trial.next())
-  normalization = measured.normalize(scene.loudness)
-  factor = match normalization {
-    :on_target(gain) | :held_by_peak(gain, _) => amplitude(gain)
-    :silent => 0.0
+  // Each frame of the file is the scene's own at that position, times one master gain. So nothing
+  // fades, lags or is skipped between the mixer and the file.
+  claim Measurement.normalize.calls.size <= 1
+  claim before wav.frame_bytes(frame) {
+    last Measurement.normalize returned master
+      and mix_at(scene, wav.frame_bytes.calls.size) is some(mix)
+      and identical(frame, mix * master.factor())
   }
 
-  var playing = Mixer.new(scene), peak = 0.0
-  wav.write(scene.format, () => {
+  var trial = Playback.new(scene)
+  measured = loudness.measure(scene.format, () => trial.next())
+  normalization = measured.normalize(scene.loudness)
+  factor = normalization.factor()
+
+  var playing = Playback.new(scene), peak = 0.0
+  wav.write(scene.format, position => {
+    invariant identical(playing.scene, scene) and playing.count == position
+
     frame = playing.next() * factor
     peak = max(peak, frame.peak())
     frame

@@ -1,6 +1,7 @@
-import ./fader { Swell }
+import ./fader { Swell, amplitude }
 import ./frame { Frame }
 import ./listener { frames_of, measures_as }
+import ./mixer { Mixer }
 import ./scene { Bed, Kind, Lufs }
 import ./wav { Format, Rate }
 

@@ -67,8 +67,12 @@ fn header(format: Format) -> List<u8> {
   bytes
 }
 
-// Passes a whole file to `add` a piece at a time, taking its frames from `next_frame`.
-pub fn write<E>(format: Format, next_frame: fn() -> Frame, add: fn([u8]) fails E) fails E {
+// Passes a whole file to `add` a piece at a time. It asks `next_frame` for each position in order.
+pub fn write<E>(format: Format, next_frame: fn(Int) -> Frame, add: fn([u8]) fails E) fails E {
   add(header(format))
-  for _ in 0..format.frames { add(frame_bytes(next_frame())) }
+  for position in 0..format.frames {
+    invariant frame_bytes.calls.size == position
+
+    add(frame_bytes(next_frame(position)))
+  }
 }

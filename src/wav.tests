@@ -15,7 +15,7 @@ test "a louder sample never becomes a quieter one" (a: F64, b: F64) {
 test "a small file, byte for byte" {
   var file = List<u8>()
   frame = Frame { left: 0.25, right: -1.0 }
-  write(Format { frames: 2, rate: 44_100 }, () => frame, bytes => file.extend(bytes))
+  write(Format { frames: 2, rate: 44_100 }, _ => frame, bytes => file.extend(bytes))
   expect file == concat([
     "RIFF",
     [44, 0, 0, 0],

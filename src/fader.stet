@@ -82,8 +82,14 @@ pub type Fader {
 }
   claim @swell.low <= @lowest <= @gain <= @highest <= @swell.high
 
+// This fader's range takes in the whole of an earlier one's.
+pub spec fn Fader.covers(self, earlier: Fader) -> Bool {
+  @lowest <= earlier.lowest and earlier.highest <= @highest
+}
+
 pub fn Fader.new(swell: Swell, surge: Surge) -> Fader {
   claim identical(result.swell, swell)
+  claim result.lowest == result.highest == swell.gain(surge)
 
   gain = swell.gain(surge)
   Fader { swell, gain, lowest: gain, highest: gain }
@@ -93,6 +99,10 @@ pub fn Fader.move_to(edit self, surge: Surge) {
   claim identical(@swell, old @swell)
   claim @gain == @swell.gain(surge)
   claim @lowest <= old @lowest and @highest >= old @highest
+
+  // The range only grows as far as the gain has gone.
+  claim @lowest == old @lowest or @lowest == @gain
+  claim @highest == old @highest or @highest == @gain
 
   @gain = @swell.gain(surge)
   @lowest = min(@lowest, @gain)

@@ -32,6 +32,8 @@ fn save_loop(options: Options) -> Text {
     }
   }
 
+  claim if succeeds { last render returned report and result == report.text() }
+
   var wanted = scene.parse(io.read_text(options.scene.path()))
   if options.seed is some(seed) { wanted.seed = seed }
   if io.is_same_file(options.scene.path(), options.out.path()) { fail OutputIsScene {} }

@@ -30,6 +30,26 @@ test "it saves the loop and prints a report" with scenarios {
   })
 }
 
+test "each bed has its own row, in the scene's order" with scenarios {
+  with_tool(() => {
+    mixed = """
+      length 0.5s
+      rate 8000
+      surf level -1 swell -1..-1 drift 1s
+      rain level -20 swell -20..-20 drift 1s
+      surf level 3.5 swell 3.5..3.5 drift 1s
+      wind level -40 swell -40..-40 drift 1s
+      """
+    write_file("mixed", mixed)
+    expect run_command("mixed -o a.wav").stdout.lines()[1..5] == [
+      "surf      gain -1.00 to -1.00 dB (swell -1..-1)",
+      "rain      gain -20.00 to -20.00 dB (swell -20..-20)",
+      "surf      gain 3.50 to 3.50 dB (swell 3.5..3.5)",
+      "wind      gain -40.00 to -40.00 dB (swell -40..-40)",
+    ]
+  })
+}
+
 test "the report says when the target is out of reach" with scenarios {
   with_tool(() => {
     write_file("loud", "loudness 0\n{breeze}")

@@ -150,6 +150,9 @@ pub fn Mixer.next(edit self) -> Frame {
     if (old self).obeys(scene) { @obeys(scene) }
   }
 
+  claim @tracks.size == old @tracks.size
+  claim every i in 0..@tracks.size { @tracks[i].fader.covers((old @tracks)[i].fader) }
+
   var mix = silence
   for edit track in @tracks {
     if @position % block_frames == 0 { track.start_block(@position) }
@@ -160,5 +163,12 @@ pub fn Mixer.next(edit self) -> Frame {
   mix
 }
 
+pub spec fn Mixer.fader(self, bed: Int) -> Fader? { @tracks.get(bed)?.fader }
+
 // Returns each bed's fader, in the scene's order.
-pub fn Mixer.faders(self) -> List<Fader> { @tracks.map(track => track.fader) }
+pub fn Mixer.faders(self) -> List<Fader> {
+  claim result.size == @tracks.size
+  claim every bed, fader in result { @fader(bed) is some(own) and identical(own, fader) }
+
+  @tracks.map(track => track.fader)
+}

@@ -11,6 +11,21 @@ pub spec fn mix_at(scene: Scene, position: Int) -> Frame? {
   frame
 }
 
+// The gain in decibels that a bed has in the frame at a position.
+pub spec fn gain_at(scene: Scene, bed: Int, position: Int) -> F64? {
+  (try mixer_after(scene, position + 1)).fader(bed)?.gain
+}
+
+// The fader is this bed's: it has the bed's swell, and its range takes in each gain that the bed
+// has in the first `count` frames.
+pub spec fn is_range_of(fader: Fader, scene: Scene, bed: Int, count: Int) -> Bool {
+  scene.beds.get(bed) is some(own)
+    and identical(fader.swell, own.swell)
+    and every position in 0..count {
+      gain_at(scene, bed, position) is some(gain) and fader.lowest <= gain <= fader.highest
+    }
+}
+
 // The scene's mixer once it has played this many frames.
 spec fn mixer_after(scene: Scene, count: Int) -> Mixer? {
   if count <= 0 { return started(scene) }
@@ -32,6 +47,9 @@ pub type Playback { mixer: Mixer, pub readonly scene: ProofOnly<Scene>, pub read
   claim @count >= 0
   claim mixer_after(@scene, @count) is some(mixer) and identical(mixer, @mixer)
   claim @mixer.obeys(@scene)
+  claim every bed in 0..@scene.beds.size {
+    @mixer.fader(bed) is some(fader) and is_range_of(fader, @scene, bed, @count)
+  }
 
 pub fn Playback.new(scene: Scene) -> Playback {
   claim identical(result.scene, scene) and result.count == 0
@@ -47,4 +65,9 @@ pub fn Playback.next(edit self) -> Frame {
   @mixer.next()
 }
 
-pub fn Playback.faders(self) -> List<Fader> { @mixer.faders() }
+pub fn Playback.faders(self) -> List<Fader> {
+  claim result.size == @scene.beds.size
+  claim every bed, fader in result { is_range_of(fader, @scene, bed, @count) }
+
+  @mixer.faders()
+}

@@ -1,7 +1,7 @@
 // Turns a scene into a normalized WAV file. It plays the loop twice, once to measure it and once
 // to write it, so that hours of sound never have to be held in memory.
 import ./loudness { Measurement }
-import ./playback { Playback, mix_at }
+import ./playback { Playback, is_range_of, mix_at }
 import ./report { Report }
 import ./scene { Scene }
 import ./wav
@@ -18,6 +18,15 @@ pub fn render<E>(scene: Scene, add: fn([u8]) fails E) -> Report fails E uses not
     last Measurement.normalize returned master
       and mix_at(scene, wav.frame_bytes.calls.size) is some(mix)
       and identical(frame, mix * master.factor())
+  }
+
+  // The report is of this scene, and has each bed's range over the whole loop.
+  claim if succeeds {
+    identical(result.scene, scene) and result.faders.size == scene.beds.size
+  }
+
+  claim if succeeds {
+    every bed, fader in result.faders { is_range_of(fader, scene, bed, scene.format.frames) }
   }
 
   var trial = Playback.new(scene)

@@ -2,12 +2,20 @@
 import unicode
 import ./fader { Fader }
 import ./loudness { Normalization }
-import ./scene { Scene }
+import ./scene { Kind, Scene }
 
 // `faders` has one for each of the scene's beds, and `peak` is the file's highest sample.
 pub data Report { scene: Scene, faders: List<Fader>, normalization: Normalization, peak: i16 }
 
-pub fn Report.text(self) -> Text {
+pub fn Report.text(self) -> Text { unicode.format_table(@rows(), []) }
+
+fn Report.rows(self) -> List<List<Text>> {
+  // After the loop's own row, each bed has one, in the scene's order.
+  claim result.size == @faders.size + 3
+  claim every bed, fader in @faders {
+    @scene.beds.get(bed) is some(own) and result[1 + bed] == bed_row(own.kind, fader)
+  }
+
   format = @scene.format
   seconds = format.seconds().round_to(6)
   samples = format.frames.with_noun("sample", "samples")
@@ -15,15 +23,20 @@ pub fn Report.text(self) -> Text {
     ["loop", "{samples} at {format.rate} Hz ({seconds.without_exponent()} s), seed {@scene.seed}"],
   ]
 
-  for index, fader in @faders {
-    reached = "{fader.lowest.to_fixed(2)} to {fader.highest.to_fixed(2)} dB"
-    allowed = "{fader.swell.low}..{fader.swell.high}"
-    rows.push([@scene.beds[index].kind.name, "gain {reached} (swell {allowed})"])
-  }
+  for index, fader in @faders { rows.push(bed_row(@scene.beds[index].kind, fader)) }
 
   rows.push(["loudness", @loudness_text()])
   rows.push(["peak", @peak_text()])
-  unicode.format_table(rows, [])
+  rows
+}
+
+fn bed_row(kind: Kind, fader: Fader) -> List<Text> {
+  claim result.size == 2 and result[0] == kind.name
+  claim result[1].starts_with("gain {fader.lowest.to_fixed(2)} to {fader.highest.to_fixed(2)} dB")
+
+  reached = "{fader.lowest.to_fixed(2)} to {fader.highest.to_fixed(2)} dB"
+  allowed = "{fader.swell.low}..{fader.swell.high}"
+  [kind.name, "gain {reached} (swell {allowed})"]
 }
 
 fn Report.loudness_text(self) -> Text {

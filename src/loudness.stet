@@ -6,8 +6,8 @@ import ./frame { Frame }
 import ./scene { Lufs }
 import ./wav { Format, FrameCount, Rate }
 
-// The highest that a sample may be, in dBFS. This leaves room for peaks between the samples.
-pub const peak_ceiling = -1.0
+// The highest that a sample may be, -1 dBFS. This leaves room for peaks between the samples.
+const peak_ceiling = amplitude(-1.0)
 
 // The standard averages blocks of 400 ms, which start every 100 ms. It leaves out the ones below
 // an absolute gate, and then those that are far below the average of the rest.
@@ -23,6 +23,9 @@ const min_seconds = 60
 // A loop of a sample or two has no sound in it, only rounding errors that mustn't be turned up.
 // Those are far below this, and the quietest bed is far above it.
 const silence_lufs = -160.0
+
+// A loop whose peak is below this is quieter still. Ruling it out keeps the master gain finite.
+const silence_peak = 1e-12
 
 // The standard's K-weighting, which it only gives for 48 kHz. These filters equal it there.
 type Weighting { shelf: Filter, high_pass: Filter }
@@ -52,8 +55,8 @@ fn Weighting.apply(edit self, input: Frame) -> Frame {
   @high_pass.split(shelved).high * high_pass_gain
 }
 
-// The weighted power of each block of a loop, and its highest sample.
-pub type Measurement { powers: List<F64>, pub readonly peak: F64 }
+// The weighted power of each block of a loop.
+pub type Measurement { powers: List<F64> }
 
 // `next_frame` has to play the loop round and round. Blocks span the loop point, as they do for a
 // listener, so even a loop that's shorter than one block has a loudness.
@@ -68,18 +71,11 @@ pub fn measure(format: Format, next_frame: fn() -> Frame) -> Measurement {
   // where a step starts in any of them.
   var marks =
     List.filled_by(count + steps_per_block, step => step_start(format, step) % format.frames)
-  marks.push(format.frames)
   marks.sort()
-  var energies = List<F64>(), energy = 0.0, position = 0, peak = 0.0
-  for mark in marks {
-    while position < mark {
-      frame = next_frame()
-      peak = max(peak, frame.peak())
-      energy += weighting.apply(frame).power()
-      position += 1
-    }
-
-    energies.push(energy)
+  var energies = List<F64>(), energy = 0.0
+  for position in 0..format.frames {
+    while marks.get(energies.size) == position { energies.push(energy) }
+    energy += weighting.apply(next_frame()).power()
   }
 
   pass = Pass { frames: format.frames, energy, marks, energies }
@@ -87,7 +83,7 @@ pub fn measure(format: Format, next_frame: fn() -> Frame) -> Measurement {
     pass.power_between(step_start(format, first), step_start(format, first + steps_per_block))
   })
 
-  Measurement { powers, peak }
+  Measurement { powers }
 }
 
 fn step_start(format: Format, step: Int) -> Int { step * format.rate / steps_per_second }
@@ -113,35 +109,49 @@ pub fn Measurement.loudness(self, gain: F64) -> F64? {
   lufs(mean(audible.filter(power => lufs(power) > threshold))) + gain
 }
 
-// How a mix is normalized. Each gain is in decibels.
+// A mix's highest sample. It would take a billion beds at full gain to come near this limit.
+pub type Peak = F64 where 0.0 <= it <= 1e12
+
+// How a mix is normalized. `gain` and `shortfall` are in decibels.
 pub type Normalization =
-  | on_target(F64)
-  | held_by_peak(gain: F64, shortfall: F64)  // The target would take the peak above the ceiling.
+  | on_target(gain: F64)
+  | held_by_peak(factor: F64, shortfall: F64)  // The target would take the peak above the ceiling.
   | silent
 
 // Returns the master gain, as the factor that scales every frame.
 pub fn Normalization.factor(self) -> F64 {
   match self {
-    :on_target(gain) | :held_by_peak(gain, _) => amplitude(gain)
+    :on_target(gain) => amplitude(gain)
+    :held_by_peak(factor, _) => factor
     :silent => 0.0
   }
 }
 
-pub fn Measurement.normalize(self, target: Lufs) -> Normalization {
-  ungated = lufs(mean(@powers))
-  if ungated < silence_lufs { return :silent }
-
-  // Gating only raises the loudness, so this first gain is high enough. Lowering it can put more
-  // blocks under the absolute gate, so it's corrected until that stops happening.
-  var gain = target - ungated
-  loop {
-    excess = (@loudness(gain) else panic("the target is above the gate")) - target
-    if excess < 0.001 { break }
-    gain -= excess
+pub fn Measurement.normalize(self, target: Lufs, peak: Peak) -> Normalization {
+  // No sample ends up above -1 dBFS.
+  claim every sample: F64 {
+    if sample.abs() <= peak { (sample * result.factor()).abs() <= 0.89126 }
   }
 
-  headroom = peak_ceiling - decibels(@peak)
-  if gain <= headroom { :on_target(gain) } else { :held_by_peak(headroom, gain - headroom) }
+  if lufs(mean(@powers)) < silence_lufs or peak < silence_peak { return :silent }
+  gain = @gain_for(target)
+  wanted: Factor = amplitude(gain)
+  most = peak_ceiling / peak
+  if wanted <= most { :on_target(gain) } else { :held_by_peak(most, gain - decibels(most)) }
+}
+
+type Factor = F64 where it >= 0.0
+
+// Returns the gain in decibels that brings the mix to the target, whatever that does to its peak.
+fn Measurement.gain_for(self, target: Lufs) -> F64 {
+  // Gating only raises the loudness, so this first gain is high enough. Lowering it can put more
+  // blocks under the absolute gate, so it's corrected until that stops happening.
+  var gain = target - lufs(mean(@powers))
+  loop {
+    excess = (@loudness(gain) else panic("the target is above the gate")) - target
+    if excess < 0.001 { return gain }
+    gain -= excess
+  }
 }
 
 pub fn decibels(factor: F64) -> F64 { 20.0 * factor.log10() }

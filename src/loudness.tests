@@ -20,7 +20,6 @@ fn reads(measurement: Measurement, expected: F64) -> Bool {
 test "a 1 kHz tone at -23 dBFS reads as -23 LUFS, at any rate" {
   tone = measure_tone(each(8000, 44_100, 48_000, 384_000), 1000.0, [(-23.0, 1)])
   expect reads(tone, -23.0)
-  expect decibels(tone.peak).is_near(-23.0, 0.01)
 }
 
 test "low tones count for less, and high tones for more" {
@@ -42,24 +41,26 @@ test "normalizing meets the target, unless the peak is at the ceiling" (
   target: Lufs,
 ) {
   powers = ([first] + rest).map(level => amplitude(level).powi(2))
-  mix = Measurement { powers, peak: 4.0 * (powers.max() else panic("there's a block")).sqrt() }
-  match mix.normalize(target) {
+  mix = Measurement { powers }
+  peak = 4.0 * (powers.max() else panic("there's a block")).sqrt()
+  match mix.normalize(target, peak) {
     :on_target(gain) => {
       expect mix.loudness(gain) is some(found) and found.is_near(target, 0.001)
-      expect mix.peak * amplitude(gain) <= 0.8913
+      expect peak * amplitude(gain) <= 0.8913
     }
-    :held_by_peak(gain, shortfall) => {
+    :held_by_peak(factor, shortfall) => {
+      gain = decibels(factor)
       expect shortfall > 0.0
       expect mix.loudness(gain + shortfall) is some(found) and found.is_near(target, 0.001)
-      expect (mix.peak * amplitude(gain)).is_near(0.89125, 1e-5)
+      expect (peak * amplitude(gain)).is_near(0.89125, 1e-5)
     }
     :silent => panic("the mix has sound in it")
   }
 }
 
 test "a target is met even if blocks fall under the absolute gate on the way" {
-  mix = Measurement { powers: [1.0, 0.09, 0.07, 0.05, 0.001, 0.001], peak: 1.0 }
-  expect mix.normalize(-60.0) is :on_target(gain)
+  mix = Measurement { powers: [1.0, 0.09, 0.07, 0.05, 0.001, 0.001] }
+  expect mix.normalize(-60.0, 1.0) is :on_target(gain)
     and mix.loudness(gain) is some(found)
     and found.is_near(-60.0, 0.001)
 }
@@ -67,5 +68,5 @@ test "a target is met even if blocks fall under the absolute gate on the way" {
 test "a loop with no sound in it isn't turned up" {
   offset = each(0.0, 0.5)
   still = measure(Format { frames: 1, rate: 8000 }, () => Frame { left: offset, right: offset })
-  expect still.normalize(-23.0) is :silent
+  expect still.normalize(-23.0, offset) is :silent
 }

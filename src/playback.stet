@@ -26,6 +26,13 @@ pub spec fn is_range_of(fader: Fader, scene: Scene, bed: Int, count: Int) -> Boo
     }
 }
 
+// No sample in the scene's first `count` frames is further from 0 than this.
+pub spec fn stays_within(peak: F64, scene: Scene, count: Int) -> Bool {
+  every position in 0..count {
+    mix_at(scene, position) is some(mix) and mix.left.abs() <= peak and mix.right.abs() <= peak
+  }
+}
+
 // The scene's mixer once it has played this many frames.
 spec fn mixer_after(scene: Scene, count: Int) -> Mixer? {
   if count <= 0 { return started(scene) }
@@ -43,26 +50,34 @@ fn stepped(mixer: Mixer) -> (Frame, Mixer)? {
   (frame, later)
 }
 
-pub type Playback { mixer: Mixer, pub readonly scene: ProofOnly<Scene>, pub readonly count: Int }
+pub type Playback {
+  mixer: Mixer,
+  pub readonly scene: ProofOnly<Scene>,
+  pub readonly count: Int = 0,
+  pub readonly peak: F64 = 0.0,  // the highest sample so far
+}
   claim @count >= 0
   claim mixer_after(@scene, @count) is some(mixer) and identical(mixer, @mixer)
   claim @mixer.obeys(@scene)
   claim every bed in 0..@scene.beds.size {
     @mixer.fader(bed) is some(fader) and is_range_of(fader, @scene, bed, @count)
   }
+  claim @peak.is_nan() or stays_within(@peak, @scene, @count)
 
 pub fn Playback.new(scene: Scene) -> Playback {
   claim identical(result.scene, scene) and result.count == 0
 
-  Playback { mixer: Mixer.new(scene), scene: proof_only(scene), count: 0 }
+  Playback { mixer: Mixer.new(scene), scene: proof_only(scene) }
 }
 
 pub fn Playback.next(edit self) -> Frame {
   claim identical(@scene, old @scene) and @count == old @count + 1
   claim mix_at(@scene, old @count) is some(frame) and identical(frame, result)
 
+  mix = @mixer.next()
   @count += 1
-  @mixer.next()
+  @peak = max(@peak, mix.peak())
+  mix
 }
 
 pub fn Playback.faders(self) -> List<Fader> {

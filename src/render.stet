@@ -1,7 +1,7 @@
 // Turns a scene into a normalized WAV file. It plays the loop twice, once to measure it and once
 // to write it, so that hours of sound never have to be held in memory.
 import ./loudness { Measurement }
-import ./playback { Playback, is_range_of, mix_at }
+import ./playback { Playback, is_range_of, mix_at, stays_within }
 import ./report { Report }
 import ./scene { Scene }
 import ./wav
@@ -20,6 +20,11 @@ pub fn render<E>(scene: Scene, add: fn([u8]) fails E) -> Report fails E uses not
       and identical(frame, mix * master.factor())
   }
 
+  // No sample in the file is above -1 dBFS.
+  claim before wav.frame_bytes(frame) {
+    -29_204 <= wav.to_pcm(frame.left) <= 29_204 and -29_204 <= wav.to_pcm(frame.right) <= 29_204
+  }
+
   // The report is of this scene, and has each bed's range over the whole loop.
   claim if succeeds {
     identical(result.scene, scene) and result.faders.size == scene.beds.size
@@ -31,17 +36,22 @@ pub fn render<E>(scene: Scene, add: fn([u8]) fails E) -> Report fails E uses not
 
   var trial = Playback.new(scene)
   measured = loudness.measure(scene.format, () => trial.next())
-  normalization = measured.normalize(scene.loudness)
+  prove identical(trial.scene, scene)
+  prove trial.count >= scene.format.frames
+  normalization = measured.normalize(scene.loudness, trial.peak)
   factor = normalization.factor()
 
-  var playing = Playback.new(scene), peak = 0.0
+  prove stays_within(trial.peak, scene, scene.format.frames)
+
+  var playing = Playback.new(scene)
   wav.write(scene.format, position => {
     invariant identical(playing.scene, scene) and playing.count == position
 
-    frame = playing.next() * factor
-    peak = max(peak, frame.peak())
-    frame
+    mix = playing.next()
+    prove mix.left.abs() <= trial.peak and mix.right.abs() <= trial.peak
+    prove (mix.left * factor).abs() <= 0.89126 and (mix.right * factor).abs() <= 0.89126
+    mix * factor
   }, add)
 
-  Report { scene, faders: playing.faders(), normalization, peak: wav.to_pcm(peak) }
+  Report { scene, faders: playing.faders(), normalization, peak: wav.to_pcm(playing.peak * factor) }
 }

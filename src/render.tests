@@ -38,7 +38,7 @@ test "the file is as long and as loud as asked, and the report describes it" (
     sound[(position - 1) % frames]
   })
 
-  expect heard.peak == F64(report.peak) / 32767.0
+  expect sound.map(frame => frame.peak()).max() == F64(report.peak) / 32767.0
   expect report.peak <= 29_204  // -1 dBFS
 
   tolerance = 0.02 + loudness.decibels(1.0 + rounding / amplitude(target))
@@ -123,7 +123,8 @@ test "the quietest bed is still brought up to the target" {
 fn steps_from_mix(scene: Scene) -> F64 {
   var file = List<u8>()
   factor = match render(scene, bytes => file.extend(bytes)).normalization {
-    :on_target(gain) | :held_by_peak(gain, _) => amplitude(gain)
+    :on_target(gain) => amplitude(gain)
+    :held_by_peak(most, _) => most
     :silent => 0.0
   }
 

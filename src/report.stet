@@ -43,7 +43,7 @@ fn Report.loudness_text(self) -> Text {
   target = @scene.loudness
   match @normalization {
     :on_target(gain) => "{target} LUFS, after a master gain of {gain.to_fixed(2)} dB"
-    :held_by_peak(gain, shortfall) => "{shortfall.to_fixed(2)} dB short of {target} LUFS, as a master gain above {gain.to_fixed(2)} dB risks clipping"
+    :held_by_peak(factor, shortfall) => "{shortfall.to_fixed(2)} dB short of {target} LUFS, as a master gain above {loudness.decibels(factor).to_fixed(2)} dB risks clipping"
     :silent => "silent, as the loop is too short to hold any of this sound"
   }
 }

@@ -23,6 +23,9 @@ pub fn to_pcm(sample: F64) -> i16 {
   claim if sample >= 1.0 { result == 32767 }
   claim if sample <= -1.0 { result == -32767 }
 
+  // A sample at or under -1 dBFS stays there.
+  claim if sample.abs() <= 0.89126 { -29_204 <= result <= 29_204 }
+
   // Wrapping around would flip the sign.
   claim if sample >= 0.0 { result >= 0 }
   claim if sample <= 0.0 { result <= 0 }

@@ -133,6 +133,16 @@ pub fn Measurement.normalize(self, target: Lufs, peak: Peak) -> Normalization {
     if sample.abs() <= peak { (sample * result.factor()).abs() <= 0.89126 }
   }
 
+  // It's only on target if the meter says so.
+  claim if result is :on_target(gain) { @meets(target, gain) }
+
+  // Otherwise it's as loud as the ceiling allows, and the shortfall is the rest of the way.
+  claim if result is :held_by_peak(factor, shortfall) {
+    peak * factor >= 0.89125
+      and amplitude(@gain_for(target)) > factor
+      and identical(shortfall, @gain_for(target) - decibels(factor))
+  }
+
   if lufs(mean(@powers)) < silence_lufs or peak < silence_peak { return :silent }
   gain = @gain_for(target)
   wanted: Factor = amplitude(gain)
@@ -142,14 +152,20 @@ pub fn Measurement.normalize(self, target: Lufs, peak: Peak) -> Normalization {
 
 type Factor = F64 where it >= 0.0
 
+spec fn Measurement.meets(self, target: Lufs, gain: F64) -> Bool {
+  @loudness(gain) is some(found) and (found - target).abs() < 0.001
+}
+
 // Returns the gain in decibels that brings the mix to the target, whatever that does to its peak.
 fn Measurement.gain_for(self, target: Lufs) -> F64 {
+  claim @meets(target, result)
+
   // Gating only raises the loudness, so this first gain is high enough. Lowering it can put more
   // blocks under the absolute gate, so it's corrected until that stops happening.
   var gain = target - lufs(mean(@powers))
   loop {
     excess = (@loudness(gain) else panic("the target is above the gate")) - target
-    if excess < 0.001 { return gain }
+    if excess.abs() < 0.001 { return gain }
     gain -= excess
   }
 }

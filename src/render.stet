@@ -34,6 +34,12 @@ pub fn render<E>(scene: Scene, add: fn([u8]) fails E) -> Report fails E uses not
     every bed, fader in result.faders { is_range_of(fader, scene, bed, scene.format.frames) }
   }
 
+  // It gives the normalization that the file was written with, which aimed at the scene's target.
+  claim before Measurement.normalize(_, target, _) { target == scene.loudness }
+  claim if succeeds {
+    last Measurement.normalize returned master and identical(result.normalization, master)
+  }
+
   var trial = Playback.new(scene)
   measured = loudness.measure(scene.format, () => trial.next())
   prove identical(trial.scene, scene)

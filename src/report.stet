@@ -16,6 +16,8 @@ fn Report.rows(self) -> List<List<Text>> {
     @scene.beds.get(bed) is some(own) and result[1 + bed] == bed_row(own.kind, fader)
   }
 
+  claim result[1 + @faders.size] == ["loudness", @loudness_text()]
+
   format = @scene.format
   seconds = format.seconds().round_to(6)
   samples = format.frames.with_noun("sample", "samples")
@@ -40,6 +42,13 @@ fn bed_row(kind: Kind, fader: Fader) -> List<Text> {
 }
 
 fn Report.loudness_text(self) -> Text {
+  // The row begins with the target if that was met, and otherwise with what happened instead.
+  claim match @normalization {
+    :on_target(_) => result.starts_with("{@scene.loudness} LUFS")
+    :held_by_peak(_, shortfall) => result.starts_with("{shortfall.to_fixed(2)} dB short of")
+    :silent => result.starts_with("silent")
+  }
+
   target = @scene.loudness
   match @normalization {
     :on_target(gain) => "{target} LUFS, after a master gain of {gain.to_fixed(2)} dB"

@@ -34,5 +34,7 @@
 - A loop's loudness is what a meter reads as it plays round and round for a minute or more. A meter
   that reads a short file just once may differ.
 - A loop that falls short of its target loudness is still saved, with exit code 0.
+- The report is printed just before the new file takes its place. If it can't be printed, nothing is
+  saved, and if the save then fails, the exit code is 2 although there's a report.
 - The output has to be a file, and not a pipe. A run that's interrupted can leave a hidden temporary
   file beside it, which the next save to that name removes.

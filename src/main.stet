@@ -3,8 +3,8 @@ import cli
 import io
 import system
 import ./render { render }
-import ./scene { Invalid, Scene }
 import ./report { Report }
+import ./scene { Invalid, Scene }
 import ./wav { Format }
 
 // Mixes a scene's rain, wind and surf into a WAV file that loops without a seam.
@@ -18,8 +18,12 @@ Options is cli.Cli { scene as "SCENE", out as "-o --out FILE", seed as "--seed N
 
 type OutputIsScene {}
 
-// Saves the loop, all or nothing, and returns its report.
-fn save_loop(options: Options) -> Text {
+// The one save that's checked below is the only way that any file is changed.
+claim never uses files except [files.read, save_loop]
+
+// Saves the loop and prints its report. If either fails, the output is left as it was.
+fn save_loop(options: Options) {
+  claim never uses files except [files.read, io.save_with]
   claim before io.save_with(out, _, _) { io.is_same_file(options.scene.path(), out) returned false }
   claim if succeeds { fill_file returned _ and fill_file.calls.size == 1 }
 
@@ -32,15 +36,16 @@ fn save_loop(options: Options) -> Text {
     }
   }
 
-  claim if succeeds { last render returned report and result == report.text() }
+  claim if succeeds {
+    last render returned report and io.printed() == report.text().bytes
+  }
 
   var wanted = scene.parse(io.read_text(options.scene.path()))
   if options.seed is some(seed) { wanted.seed = seed }
   if io.is_same_file(options.scene.path(), options.out.path()) { fail OutputIsScene {} }
 
-  var report = ""
-  io.save_with(options.out.path(), add => { report = fill_file(wanted, add).text() })
-  report
+  // The report is printed before the new file takes the old one's place, as that can't be undone.
+  io.save_with(options.out.path(), add => io.write_stdout(fill_file(wanted, add).text()))
 }
 
 // Renders the loop into the file that's being saved, and follows its bytes for the proof.
@@ -73,17 +78,13 @@ fn complain(exit_code: u8, message: Str) -> u8 {
 
 fn main() -> u8 {
   options = cli.read<Options>("soundscape") catch e { return cli.report(e) }
-  report = save_loop(options) catch failure {
+  save_loop(options) catch failure {
     return match failure {
       Invalid { line: some(line), reason } => complain(1, "line {line}: {reason}")
       Invalid { line: none, reason } => complain(1, reason)
       OutputIsScene(_) => complain(2, "--out is the scene file, which would be overwritten")
       io.Error(error) => complain(2, "{error}")
     }
-  }
-
-  io.write_stdout(report) catch e {
-    return complain(2, "the loop was saved, but its report was lost: {e}")
   }
 
   0

@@ -110,6 +110,25 @@ test "from second to second, a bed's loudness ranges no further than its swell" 
   expect ordered[39] - ordered[0] < 2.0 * reach + 1.0  // Noise varies by up to 1 dB by chance.
 }
 
+test "each bed swells at its own pace" {
+  swell = Swell { low: -6.0, level: 0.0, high: 6.0 }
+  beds = [0.5, 4.0].map(drift => Bed { kind: :wind, swell, drift })
+  var mixer = Mixer.new(scene_of(beds, 200 * 8000))
+  moments = List.filled_by(8000, _ => {
+    for _ in 0..200 { _ = mixer.next() }
+    mixer.faders()
+  })
+
+  for index, bed in beds {
+    var swells = 0.0
+    for i in 1..moments.size {
+      if moments[i - 1][index].gain < 0.0 <= moments[i][index].gain { swells += 1.0 }
+    }
+
+    expect bed.drift / 1.5 <= 200.0 / swells <= bed.drift * 1.5
+  }
+}
+
 test "a mix is the sum of its beds, each as it sounds alone" {
   beds = Kind.all.map(kind => steady(kind, -3.0 * F64(Int(kind))))
   alone = beds.map(bed => play(scene_of([bed], 500)))

@@ -13,3 +13,13 @@ test "a downpour changes the rain's tone, and leaves its loudness to the bed's g
   usual = loudness_at(0.0, rate)
   for surge in [-1.0, -0.5, 0.5, 1.0] { expect loudness_at(surge, rate).is_near(usual, 0.2) }
 }
+
+fn drops_at(surge: Surge) -> Int {
+  var rain = Rain.new(8000), rng = random.new(1)
+  rain.follow(surge)
+  List.filled_by(80_000, _ => rain.lands(edit rng, 900.0)).count(has_landed => has_landed)
+}
+
+test "a downpour has more drops, and a lull has fewer" {
+  expect 3 * drops_at(-1.0) < 2 * drops_at(0.0) and 3 * drops_at(0.0) < 2 * drops_at(1.0)
+}

@@ -143,6 +143,9 @@ pub fn Measurement.normalize(self, target: Lufs, peak: Peak) -> Normalization {
       and identical(shortfall, @gain_for(target) - decibels(factor))
   }
 
+  // Nothing that could be heard is saved as silence.
+  claim if result is :silent { lufs(mean(@powers)) < -160.0 or peak < 1e-12 }
+
   if lufs(mean(@powers)) < silence_lufs or peak < silence_peak { return :silent }
   gain = @gain_for(target)
   wanted: Factor = amplitude(gain)

@@ -42,8 +42,11 @@ pub fn render<E>(scene: Scene, add: fn([u8]) fails E) -> Report fails E uses not
 
   var trial = Playback.new(scene)
   measured = loudness.measure(scene.format, () => trial.next())
+
+  // The trial has played every frame that will be written, so its peak bounds them all.
   prove identical(trial.scene, scene)
   prove trial.count >= scene.format.frames
+
   normalization = measured.normalize(scene.loudness, trial.peak)
   factor = normalization.factor()
 

@@ -8,6 +8,9 @@
   nobody asked for, so the scene is refused, and the message gives the nearest count of samples.
 - **Is "the frame after the last one" stored?** No. It's the frame that the synthesizer would make
   next. Storing a copy of the first frame at the end would play it twice, and click.
+- **Does "identical output" hold from one version to the next?** It's taken to be about one version,
+  so a fault in the sound is mended even though that changes what a scene and seed give. The digest
+  in test/coast.py keeps that from happening by accident.
 
 ## Rules that must always hold
 1. My loop holds exactly the number of samples that I asked for.

@@ -49,24 +49,49 @@ Lines may be in any order, and `#` starts a comment.
 
 ## What's proved, and what's tested
 
+The proofs are about runs that don't panic.
+
 Proved:
-- **Length.** A length that's accepted becomes exactly that many frames. The WAV writer writes
-  exactly that many after its header, and the header gives the same count. Reading the number from
-  the scene's text is only tested.
-- **Gain.** Each bed's gain in dB stays between the minimum and maximum of its swell. Turning
-  decibels into a factor, multiplying the sound by it and printing the report are only tested.
+- **Length.** A length that's accepted becomes exactly that many frames. The bytes that the command
+  saves are a header and exactly that many frames, and the header gives the same count and rate.
+  Reading the numbers from the scene's text is only tested.
+- **The scene that's played** is the one that was read, with only its seed replaced by `--seed`. Each
+  bed has its own kind, swell and pan. Each frame that's converted for the file is the mixer's frame
+  for that position, times one master gain, so nothing fades or lags on the way. How the mixer makes
+  and adds up its sounds, and how fast a bed drifts, are only tested.
+- **Gain.** Each bed's gain in dB stays between the minimum and maximum of its swell. Its row in the
+  printed report has its kind, and a range that's inside its swell and takes in its gain at every
+  frame. That the range is no wider than the loop's, turning decibels into a factor, multiplying the
+  sound by it and laying out the rows are only tested.
+- **Peak.** No sample is converted to more than 29204, which is -1 dBFS. That the mix's peak is a
+  number under 10^12 and the master gain isn't negative are checked at run time. The peak that the
+  report prints is only tested.
+- **Falling short.** The report only says that the target was met if the program's meter reads
+  within 0.001 dB of it at that master gain. Otherwise the gain is what takes the peak to -1 dBFS
+  and the report gives the shortfall, or else the mix is far too quiet to hear and is reported as
+  silent. That the meter measures the loop rightly, and that the search for the gain ends, are only
+  tested.
 - **16 bits.** A sample is rounded to the nearest step, stops at ±32767, never takes the opposite
-  sign, and is stored as two bytes that read back as that number. That no sample is NaN is checked
-  at run time.
+  sign, and becomes two bytes that read back as that number. That no sample is NaN is checked at run
+  time, and that those bytes reach the file unchanged is only tested.
 - **Repeatability.** The compiler checks that rendering uses no clock, file or outside randomness,
   so it depends on the scene and seed alone.
-- The output is only saved after a check has found that it isn't the scene file.
+- **Your files.** Saving the output is the only way that the program changes a file, and it's only
+  saved after a check has found that it isn't the scene file.
 
 Only tested:
 - **The loop point.** The mixer's position is proved to go from the last frame to the first. That
   the sound there is the same is tested: playing on past the end gives the first pass again, to far
-  less than a 16-bit step, and there's no click or jump in level.
-- **Loudness and peak,** against EBU test signals and a separate meter in test/coast.py.
-- A save that fails or is killed leaves the old file whole.
+  less than a 16-bit step. Saved files are compared with that, and searched for a click, a jump or a
+  dip at the loop point.
+- **Loudness.** The meter reads EBU test signals, and saved files are measured by separate meters in
+  src/listener.tests, at any rate, and test/coast.py, both on target and short of it. They have to
+  agree with the report to 0.05 dB, or 0.15 dB below 22050 Hz, plus up to 0.3 dB for rounding to 16
+  bits in the quietest loops. A block that's that near a gate may count either way, which can move a
+  loop of a few seconds by some tenths of a decibel more.
+- **Tone.** A drift's change of tone alters the loudness of rain by up to about 0.2 dB, and of wind
+  by up to about 0.5 dB.
+- A save that fails or is killed leaves the old file or the whole new one. A report that can't be
+  printed leaves the old one.
 
 slow/longest.sh renders the longest loop that a WAV file holds.

@@ -112,6 +112,27 @@ test "a short loop with a wide swell is as loud as asked when it's played over a
   expect_true_report(Scene { format, loudness: -40.0, seed: u64(each(0..10)), beds: [bed] })
 }
 
+// The lulls of these loops are under the meter's absolute gate at one master gain, and above it at
+// another. The first was reported as 1.5 dB quieter than it was. The second was 0.2 dB too loud,
+// and was reported as short.
+test "a loop with deep lulls and its peak at the ceiling is as loud as the report says" {
+  set_time_limit(120s)
+  (target, seed) = each((0.0, 655), (-14.0, 261))
+  bed = Bed { kind: :wind, swell: Swell { low: -60.0, level: -52.0, high: 20.0 }, drift: 10.0 }
+  format = Format { frames: 96_000, rate: 48_000 }
+  scene = Scene { format, loudness: target, seed: u64(seed), beds: [bed] }
+
+  var file = List<u8>()
+  report = render(scene, bytes => file.extend(bytes))
+  reported = if report.normalization is :held_by_peak(_, shortfall) {
+    target - shortfall
+  } else {
+    target
+  }
+
+  expect measures_as(frames_of(file), 48_000, reported, 0.03)
+}
+
 test "the quietest bed is still brought up to the target" {
   bed = Bed { kind: :wind, swell: Swell { low: -80.0, level: -80.0, high: -80.0 }, drift: 1.0 }
   scene = Scene { format: Format { frames: 8000, rate: 8000 }, beds: [bed] }

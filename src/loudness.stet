@@ -143,6 +143,11 @@ pub fn Measurement.normalize(self, target: Lufs, peak: Peak) -> Normalization {
       and identical(shortfall, @gain_for(target) - decibels(factor))
   }
 
+  // The shortfall is how far under the target the meter reads at the gain that's really used.
+  claim if result is :held_by_peak(factor, shortfall) {
+    @loudness(decibels(factor)) is some(found) and found < target and shortfall == target - found
+  }
+
   // Nothing that could be heard is saved as silence.
   claim if result is :silent { lufs(mean(@powers)) < -160.0 or peak < 1e-12 }
 

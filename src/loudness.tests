@@ -51,7 +51,7 @@ test "normalizing meets the target, unless the peak is at the ceiling" (
     :held_by_peak(factor, shortfall) => {
       gain = decibels(factor)
       expect shortfall > 0.0
-      expect mix.loudness(gain + shortfall) is some(found) and found.is_near(target, 0.001)
+      expect mix.loudness(gain) is some(found) and found.is_near(target - shortfall, 0.001)
       expect (peak * amplitude(gain)).is_near(0.89125, 1e-5)
     }
     :silent => panic("the mix has sound in it")

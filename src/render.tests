@@ -6,6 +6,7 @@ import ./scene { Bed, Kind, Lufs }
 import ./wav { Format, Rate }
 
 type ShortLoop = Int where 1 <= it <= 10_000
+type LowLevel = F64 where -80.0 <= it <= -20.0
 
 // Rounding moves a sample by up to half a step, which doesn't average out in a loop of a few
 // samples. With K-weighting and two channels, it can add this much to the sound's amplitude.
@@ -46,7 +47,7 @@ test "the file is as long and as loud as asked, and the report describes it" (
     :on_target(_) => expect heard.loudness(0.0) is some(found) and found.is_near(target, tolerance)
     :held_by_peak(_, shortfall) => {
       expect report.peak == 29_204
-      expect heard.loudness(shortfall) is some(found) and found.is_near(target, tolerance)
+      expect heard.loudness(0.0) is some(found) and found.is_near(target - shortfall, tolerance)
     }
     :silent => expect frames <= 2 and report.peak == 0
   }
@@ -73,8 +74,7 @@ fn expect_true_report(scene: Scene) {
     :on_target(_) => expect measures_as(sound, rate, scene.loudness, tolerance)
     :held_by_peak(_, shortfall) => {
       expect report.peak == 29_204 and shortfall > 0.0
-      raised = sound.map(frame => frame * amplitude(shortfall))
-      expect measures_as(raised, rate, scene.loudness, tolerance)
+      expect measures_as(sound, rate, scene.loudness - shortfall, tolerance)
     }
     :silent => expect sound.size <= 2 and report.peak == 0
   }
@@ -120,17 +120,22 @@ test "a loop with deep lulls and its peak at the ceiling is as loud as the repor
   (target, seed) = each((0.0, 655), (-14.0, 261))
   bed = Bed { kind: :wind, swell: Swell { low: -60.0, level: -52.0, high: 20.0 }, drift: 10.0 }
   format = Format { frames: 96_000, rate: 48_000 }
-  scene = Scene { format, loudness: target, seed: u64(seed), beds: [bed] }
+  expect_true_report(Scene { format, loudness: target, seed: u64(seed), beds: [bed] })
+}
 
-  var file = List<u8>()
-  report = render(scene, bytes => file.extend(bytes))
-  reported = if report.normalization is :held_by_peak(_, shortfall) {
-    target - shortfall
-  } else {
-    target
+// Most drawn beds swell too little, in too short a loop, for the gates to leave anything out.
+test "a separate meter agrees with the report, however deep the lulls are" (
+  kind: Kind,
+  level: LowLevel,
+  loudness: Lufs,
+  seed: u64,
+) {
+  set_time_limit(120s)
+  bed = Bed { kind, swell: Swell { low: -80.0, level, high: 20.0 }, drift: 10.0 }
+  format = Format { frames: 3 * 22_050, rate: 22_050 }
+  for target in [loudness, 0.0] {
+    expect_true_report(Scene { format, loudness: target, seed, beds: [bed] })
   }
-
-  expect measures_as(frames_of(file), 48_000, reported, 0.03)
 }
 
 test "the quietest bed is still brought up to the target" {

@@ -66,8 +66,8 @@ fn weighted_powers(sound: [Frame], rate: Int) -> List<F64> {
 
   transform(edit wave, -1.0)
   for i in 0..size {
-    hertz = F64(min(i, size - i) * rate) / F64(size)
-    wave[i] = wave[i] * (k_weighting(hertz) / F64(size))
+    hertz = F64((if i <= size / 2 { i } else { i - size }) * rate) / F64(size)
+    wave[i] = wave[i].turned_by(k_weighting(hertz)) / F64(size)
   }
 
   transform(edit wave, 1.0)
@@ -75,18 +75,18 @@ fn weighted_powers(sound: [Frame], rate: Int) -> List<F64> {
 }
 
 // Returns the factor for a frequency, from the two filters' coefficients as the standard prints
-// them.
-fn k_weighting(hertz: F64) -> F64 {
-  delay = turn(-min(hertz, 24_000.0) / 48_000.0)
-  shelf = power_of([1.53512485958697, -2.69169618940638, 1.19839281085285], delay)
-    / power_of([1.0, -1.69065929318241, 0.73248077421585], delay)
-  high_pass =
-    power_of([1.0, -2.0, 1.0], delay) / power_of([1.0, -1.99004745483398, 0.99007225036621], delay)
-  (shelf * high_pass).sqrt()
+// them. The high-pass keeps its phase, as it delays low sounds enough to move them between blocks.
+fn k_weighting(hertz: F64) -> Complex {
+  delay = turn(-hertz.clamp(-24_000.0, 24_000.0) / 48_000.0)
+  shelf = response([1.53512485958697, -2.69169618940638, 1.19839281085285], delay)
+    .over(response([1.0, -1.69065929318241, 0.73248077421585], delay))
+  high_pass = response([1.0, -2.0, 1.0], delay)
+    .over(response([1.0, -1.99004745483398, 0.99007225036621], delay))
+  high_pass * shelf.power().sqrt()
 }
 
-fn power_of(taps: [F64; 3], delay: Complex) -> F64 {
-  (turn(0.0) * taps[0] + delay * taps[1] + delay.turned_by(delay) * taps[2]).power()
+fn response(taps: [F64; 3], delay: Complex) -> Complex {
+  turn(0.0) * taps[0] + delay * taps[1] + delay.turned_by(delay) * taps[2]
 }
 
 data Complex { real: F64, imaginary: F64 }
@@ -104,6 +104,10 @@ fn Complex.turned_by(self, other: Complex) -> Complex {
     real: @real * other.real - @imaginary * other.imaginary,
     imaginary: @real * other.imaginary + @imaginary * other.real,
   }
+}
+
+fn Complex.over(self, divisor: Complex) -> Complex {
+  @turned_by(Complex { ..divisor, imaginary: -divisor.imaginary }) / divisor.power()
 }
 
 // The fast Fourier transform, for a size that's a power of two. `direction` is -1 for the way to

@@ -138,6 +138,14 @@ test "a separate meter agrees with the report, however deep the lulls are" (
   }
 }
 
+// A block that ends as the surf falls away is just above the relative gate, and only reaches it by
+// the standard's delay of low sounds.
+test "a separate meter agrees on which side of the gate a steep swell's edge is" {
+  bed = Bed { kind: :surf, swell: Swell { low: -80.0, level: -80.0, high: 20.0 }, drift: 10.0 }
+  format = Format { frames: 3 * 22_050, rate: 22_050 }
+  expect_true_report(Scene { format, loudness: 0.0, seed: 11, beds: [bed] })
+}
+
 test "the quietest bed is still brought up to the target" {
   bed = Bed { kind: :wind, swell: Swell { low: -80.0, level: -80.0, high: -80.0 }, drift: 1.0 }
   scene = Scene { format: Format { frames: 8000, rate: 8000 }, beds: [bed] }

@@ -67,10 +67,10 @@ Proved:
   number under 10^12 and the master gain isn't negative are checked at run time. The peak that the
   report prints is only tested.
 - **Falling short.** The report only says that the target was met if the program's meter reads
-  within 0.001 dB of it at that master gain. Otherwise the gain is what takes the peak to -1 dBFS
-  and the report gives the shortfall, or else the mix is far too quiet to hear and is reported as
-  silent. That the meter measures the loop rightly, and that the search for the gain ends, are only
-  tested.
+  within 0.001 dB of it at that master gain. Otherwise the gain is what takes the peak to -1 dBFS,
+  and the report gives how far under the target the meter reads at that gain. Or else the mix is far
+  too quiet to hear, and is reported as silent. That the meter measures the loop rightly, and that
+  the search for the gain ends, are only tested.
 - **16 bits.** A sample is rounded to the nearest step, stops at ±32767, never takes the opposite
   sign, and becomes two bytes that read back as that number. That no sample is NaN is checked at run
   time, and that those bytes reach the file unchanged is only tested.

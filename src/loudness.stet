@@ -112,17 +112,18 @@ pub fn Measurement.loudness(self, gain: F64) -> F64? {
 // A mix's highest sample. It would take a billion beds at full gain to come near this limit.
 pub type Peak = F64 where 0.0 <= it <= 1e12
 
-// How a mix is normalized. `gain` and `shortfall` are in decibels.
+// The master gain, as the factor that scales every frame.
+pub type Factor = F64 where it >= 0.0
+
+// How a mix is normalized. `shortfall` is in decibels.
 pub type Normalization =
-  | on_target(gain: F64)
-  | held_by_peak(factor: F64, shortfall: F64)  // The target would take the peak above the ceiling.
+  | on_target(factor: Factor)
+  | held_by_peak(factor: Factor, shortfall: F64)  // The peak is at the ceiling, and it's too quiet.
   | silent
 
-// Returns the master gain, as the factor that scales every frame.
 pub fn Normalization.factor(self) -> F64 {
   match self {
-    :on_target(gain) => amplitude(gain)
-    :held_by_peak(factor, _) => factor
+    :on_target(factor) | :held_by_peak(factor, _) => factor
     :silent => 0.0
   }
 }
@@ -133,17 +134,15 @@ pub fn Measurement.normalize(self, target: Lufs, peak: Peak) -> Normalization {
     if sample.abs() <= peak { (sample * result.factor()).abs() <= 0.89126 }
   }
 
-  // It's only on target if the meter says so.
-  claim if result is :on_target(gain) { @meets(target, gain) }
-
-  // Otherwise it's as loud as the ceiling allows, and the shortfall is the rest of the way.
-  claim if result is :held_by_peak(factor, shortfall) {
-    peak * factor >= 0.89125
-      and amplitude(@gain_for(target)) > factor
-      and identical(shortfall, @gain_for(target) - decibels(factor))
+  // It's only on target if the meter says so, at the gain that's really used.
+  claim if result is :on_target(factor) {
+    @loudness(decibels(factor)) is some(found) and (found - target).abs() < 0.001
   }
 
-  // The shortfall is how far under the target the meter reads at the gain that's really used.
+  // Otherwise it's as loud as the ceiling allows.
+  claim if result is :held_by_peak(factor, _) { peak * factor >= 0.89125 }
+
+  // The shortfall is how far under the target the meter reads at that gain.
   claim if result is :held_by_peak(factor, shortfall) {
     @loudness(decibels(factor)) is some(found) and found < target and shortfall == target - found
   }
@@ -152,29 +151,18 @@ pub fn Measurement.normalize(self, target: Lufs, peak: Peak) -> Normalization {
   claim if result is :silent { lufs(mean(@powers)) < -160.0 or peak < 1e-12 }
 
   if lufs(mean(@powers)) < silence_lufs or peak < silence_peak { return :silent }
-  gain = @gain_for(target)
-  wanted: Factor = amplitude(gain)
   most = peak_ceiling / peak
-  if wanted <= most { :on_target(gain) } else { :held_by_peak(most, gain - decibels(most)) }
-}
-
-type Factor = F64 where it >= 0.0
-
-spec fn Measurement.meets(self, target: Lufs, gain: F64) -> Bool {
-  @loudness(gain) is some(found) and (found - target).abs() < 0.001
-}
-
-// Returns the gain in decibels that brings the mix to the target, whatever that does to its peak.
-fn Measurement.gain_for(self, target: Lufs) -> F64 {
-  claim @meets(target, result)
 
   // Gating only raises the loudness, so this first gain is high enough. Lowering it can put more
-  // blocks under the absolute gate, so it's corrected until that stops happening.
-  var gain = target - lufs(mean(@powers))
+  // blocks under the absolute gate, so the loop is measured afresh at each gain that's tried.
+  var wanted = amplitude(target - lufs(mean(@powers)))
   loop {
-    excess = (@loudness(gain) else panic("the target is above the gate")) - target
-    if excess.abs() < 0.001 { return gain }
-    gain -= excess
+    factor: Factor = if wanted <= most { wanted } else { most }
+    found = @loudness(decibels(factor))
+      else panic("a loop at its target or at the ceiling is above the gate")
+    if (found - target).abs() < 0.001 { return :on_target(factor) }
+    if found < target and factor == most { return :held_by_peak(factor, target - found) }
+    wanted = factor * amplitude(target - found)
   }
 }
 

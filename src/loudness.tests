@@ -44,7 +44,8 @@ test "normalizing meets the target, unless the peak is at the ceiling" (
   mix = Measurement { powers }
   peak = 4.0 * (powers.max() else panic("there's a block")).sqrt()
   match mix.normalize(target, peak) {
-    :on_target(gain) => {
+    :on_target(factor) => {
+      gain = decibels(factor)
       expect mix.loudness(gain) is some(found) and found.is_near(target, 0.001)
       expect peak * amplitude(gain) <= 0.8913
     }
@@ -60,9 +61,15 @@ test "normalizing meets the target, unless the peak is at the ceiling" (
 
 test "a target is met even if blocks fall under the absolute gate on the way" {
   mix = Measurement { powers: [1.0, 0.09, 0.07, 0.05, 0.001, 0.001] }
-  expect mix.normalize(-60.0, 1.0) is :on_target(gain)
-    and mix.loudness(gain) is some(found)
+  expect mix.normalize(-60.0, 1.0) is :on_target(factor)
+    and mix.loudness(decibels(factor)) is some(found)
     and found.is_near(-60.0, 0.001)
+}
+
+// The first block is under the absolute gate at the ceiling, and above it at the target.
+test "the shortfall is measured at the ceiling" {
+  mix = Measurement { powers: [-66.0, 0.0, 0.0, -12.0].map(level => amplitude(level).powi(2)) }
+  expect mix.normalize(0.0, 4.0) is :held_by_peak(_, shortfall) and shortfall.is_near(13.732, 0.001)
 }
 
 test "a loop with no sound in it isn't turned up" {

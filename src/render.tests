@@ -157,8 +157,7 @@ test "the quietest bed is still brought up to the target" {
 fn steps_from_mix(scene: Scene) -> F64 {
   var file = List<u8>()
   factor = match render(scene, bytes => file.extend(bytes)).normalization {
-    :on_target(gain) => amplitude(gain)
-    :held_by_peak(most, _) => most
+    :on_target(used) | :held_by_peak(used, _) => used
     :silent => 0.0
   }
 

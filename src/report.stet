@@ -50,9 +50,10 @@ fn Report.loudness_text(self) -> Text {
   }
 
   target = @scene.loudness
+  gain = loudness.decibels(@normalization.factor()).to_fixed(2)
   match @normalization {
-    :on_target(gain) => "{target} LUFS, after a master gain of {gain.to_fixed(2)} dB"
-    :held_by_peak(factor, shortfall) => "{shortfall.to_fixed(2)} dB short of {target} LUFS, as a master gain above {loudness.decibels(factor).to_fixed(2)} dB risks clipping"
+    :on_target(_) => "{target} LUFS, after a master gain of {gain} dB"
+    :held_by_peak(_, shortfall) => "{shortfall.to_fixed(2)} dB short of {target} LUFS, as a master gain above {gain} dB risks clipping"
     :silent => "silent, as the loop is too short to hold any of this sound"
   }
 }

@@ -59,6 +59,7 @@ test frames_in {
   "60s", 48_000                => 2_880_000
   "0.07s", 48_000              => 3360
   "0.000125s", 8000            => 1
+  "1.0009765625s", 384_000     => 384_375
   "1 samples", 8000            => 1
   "1073741814 samples", 48_000 => 1_073_741_814
 }
@@ -71,6 +72,10 @@ test "a length that a WAV file can't hold is refused" {
 
 expect refusal("length 0.005s\nrate 44100\n{rain}")
   == "1: the length isn't a whole number of samples at 44100 Hz. The nearest is `length 221 samples`"
+
+// Eight bars at 140 beats a minute, as a calculator gives it.
+expect refusal("length 13.714285714285714s\nrate 48000\n{rain}")
+  == "1: the length isn't a whole number of samples at 48000 Hz. The nearest is `length 658286 samples`"
 
 test refusal {
   ""                                   => "the scene needs a length, such as `length 60s`"

@@ -1,5 +1,8 @@
 const rain = "rain level -6 swell -12..-3 drift 20s"
 
+// Six places of a second are within half a sample at any rate.
+type Places = Int where 6 <= it <= 40
+
 // Returns why the scene is refused, after the line's number if there is one.
 fn refusal(text: Str) -> Text {
   _ = parse(text) catch invalid {
@@ -62,6 +65,26 @@ test frames_in {
   "1.0009765625s", 384_000     => 384_375
   "1 samples", 8000            => 1
   "1073741814 samples", 48_000 => 1_073_741_814
+}
+
+// Each count of samples is turned into seconds by long division, and cut off after some places.
+test "a length in seconds is taken if it's exact, and else the nearest is given" (
+  format: Format,
+  places: Places,
+) {
+  rate = each(format.rate, 48_000, 262_144, 384_000)
+  var length = "{format.frames / rate}.", left_over = format.frames % rate
+  for _ in 0..places {
+    length.add_int(10 * left_over / rate)
+    left_over = 10 * left_over % rate
+  }
+
+  if left_over == 0 {
+    expect frames_in("{length}s", rate) == format.frames
+  } else {
+    expect refusal("length {length}s\nrate {rate}\n{rain}")
+      == "1: the length isn't a whole number of samples at {rate} Hz. The nearest is `length {format.frames} samples`"
+  }
 }
 
 test "a length that a WAV file can't hold is refused" {

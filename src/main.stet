@@ -31,7 +31,7 @@ fn save_loop(options: Options) {
   claim before render(played, _) {
     any io.read_text(path, _) returned text {
       path == options.scene.path()
-        and scene.parse(text) returns written
+        and last scene.parse(text) returned written
         and identical(played, Scene { ..written, seed: options.seed else written.seed })
     }
   }

@@ -1,4 +1,6 @@
 // Reads a scene file. README.md describes the format.
+import big { Integer }
+import decimal
 import ./fader { Decibels, DriftSeconds, Swell }
 import ./wav { Format, FrameCount, Rate }
 
@@ -20,7 +22,12 @@ pub data Invalid { line: Int?, reason: Text }
 // A mistake in one line, whose number isn't known yet.
 data Mistake { reason: Text }
 
-type Seconds = Decimal(9)
+// A time as an exact fraction. A float would make 0.07s at 48000 Hz a fraction of a sample.
+data Seconds { numerator: Integer, denominator: Integer }
+
+// A length may be written as 6e1s. With a huge exponent, its digits would fill the memory.
+const max_exponent = 999
+
 type Length = seconds(Seconds) | samples(Int)
 
 // What the lines so far have given. The length can't be counted in frames until the rate is known.
@@ -83,30 +90,40 @@ fn Draft.finish(self) -> Scene {
 }
 
 fn count_frames(length: Length, rate: Rate) -> FrameCount {
-  claim if succeeds and length is :samples(count) { result == count }
-  claim if succeeds and length is :seconds(time) { result * 1_000_000_000 == time.units * rate }
+  claim if succeeds { length.lasts(result, rate) }
 
-  // In billionths of a frame, which is exact. A float would make 0.07s at 48000 Hz a fraction.
-  billion: i128 = 1_000_000_000
-  exact = match length {
-    :samples(count) => i128(count) * billion
-    :seconds(time) => i128(time.units) * i128(rate)
+  // No length that a WAV file can hold is refused.
+  claim every frames: FrameCount {
+    if length.lasts(frames, rate) { succeeds }
   }
 
-  if not (billion <= exact <= wav.max_frames * billion) {
-    fail Mistake {
-      reason: "the length must be from 1 to {wav.max_frames} samples, the most that a WAV file holds",
-    }
+  (dividend, divisor) = match length {
+    :samples(count) => (Integer.from_int(count), Integer.from_int(1))
+    :seconds(time) => (time.numerator.mul_int(rate), copy time.denominator)
   }
 
-  if exact % billion != 0 {
-    nearest = (exact + billion / 2) / billion
+  rounded = dividend.div_rounded(divisor, :half_up) else panic("the divisor is a power of ten")
+  nearest = as_frame_count(rounded) else fail Mistake {
+    reason: "the length must be from 1 to {wav.max_frames} samples, the most that a WAV file holds",
+  }
+
+  if not dividend.sub(divisor.mul_int(nearest)).is_zero() {
     fail Mistake {
       reason: "the length isn't a whole number of samples at {rate} Hz. The nearest is `length {nearest} samples`",
     }
   }
 
-  Int(exact / billion)
+  nearest
+}
+
+fn as_frame_count(number: Integer) -> FrameCount? { FrameCount.of(try number.to_int()) }
+
+// The length is exactly this many frames.
+spec fn Length.lasts(self, frames: Int, rate: Rate) -> Bool {
+  match self {
+    :samples(count) => frames == count
+    :seconds(time) => frames * time.denominator.value() == time.numerator.value() * rate
+  }
 }
 
 // Reads the pairs after a bed's kind, such as `level -6 swell -12..-3 drift 20s`, in any order.
@@ -138,11 +155,23 @@ fn parse_bed(kind: Kind, words: [Str]) -> Bed {
 
 fn parse_length(text: Str) -> Length {
   if text.strip_suffix(" samples")?.to_int() is some(count) { return :samples(count) }
-  if text.strip_suffix("s") is some(number) and Seconds.read(number) is some(time) {
+  if text.strip_suffix("s") is some(number) and parse_seconds(number) is some(time) {
     return :seconds(time)
   }
 
   fail expected("a length such as `60s` or `2880000 samples`", text)
+}
+
+fn parse_seconds(text: Str) -> Seconds? {
+  written = try decimal.split(text)
+  if written.exponent.abs() > max_exponent { return none }
+  digits = try Integer.parse_decimal(written.digits())
+  signed = if written.is_negative { digits.neg() } else { digits }
+  ten = Integer.from_int(10)
+  Seconds {
+    numerator: signed.mul(ten.pow(max(written.scale(), 0))),
+    denominator: ten.pow(max(-written.scale(), 0)),
+  }
 }
 
 fn parse_rate(text: Str) -> Rate {

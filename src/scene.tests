@@ -63,6 +63,8 @@ test frames_in {
   "0.07s", 48_000              => 3360
   "0.000125s", 8000            => 1
   "1.0009765625s", 384_000     => 384_375
+  "6e1s", 48_000               => 2_880_000
+  "+.125E-3s", 8000            => 1
   "1 samples", 8000            => 1
   "1073741814 samples", 48_000 => 1_073_741_814
 }
@@ -88,7 +90,16 @@ test "a length in seconds is taken if it's exact, and else the nearest is given"
 }
 
 test "a length that a WAV file can't hold is refused" {
-  length = each("0s", "-1s", "0 samples", "0.00001s", "1073741815 samples", "9000000000s")
+  length = each(
+    "0s",
+    "-1s",
+    "0 samples",
+    "0.00001s",
+    "1073741815 samples",
+    "9000000000s",
+    "1e999s",
+    "1e-999s",
+  )
   expect refusal("rate 48000\nlength {length}\n{rain}")
     == "2: the length must be from 1 to 1073741814 samples, the most that a WAV file holds"
 }
@@ -107,6 +118,7 @@ test refusal {
   "\nsnow"                             => "2: expected length, rate, loudness, seed, rain, wind or surf, but found `snow`"
   "seed 1\nseed 1"                     => "2: the seed is given twice"
   "length 60"                          => "1: expected a length such as `60s` or `2880000 samples`, but found `60`"
+  "length 1e9999999999s"               => "1: expected a length such as `60s` or `2880000 samples`, but found `1e9999999999s`"
   "rate"                               => "1: expected a sample rate from 8000 to 384000, but found nothing"
   "rate 7999"                          => "1: expected a sample rate from 8000 to 384000, but found `7999`"
   "loudness 1"                         => "1: expected a loudness in LUFS from -60 to 0, but found `1`"

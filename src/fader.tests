@@ -52,6 +52,16 @@ test "a drift centers on the base level, nears both ends, and swells about as of
   expect 133 <= swells <= 300
 }
 
+// Returns how many times a drift of 10 seconds rises through its base level in a loop.
+fn swells_in(seconds: Int, seed: u64) -> Int {
+  drift = Drift.new(Format { frames: seconds * 8000, rate: 8000 }, 10.0, seed)
+  surges = List.filled_by(2 * seconds, i => F64(drift.at(i * 4000)))
+  List.filled_by(surges.size - 1, i => surges[i] < 0.0 <= surges[i + 1]).count(rises => rises)
+}
+
+// This seed puts a line of the noise's grid right by its usual row.
+expect 133 <= swells_in(2000, 144) <= 300
+
 // With seed 6, the 10-second loop's raw noise stays near the top of its range throughout.
 test "a short loop swells both ways too" {
   seconds = each(1, 5, 10, 20)

@@ -62,6 +62,12 @@ fn swells_in(seconds: Int, seed: u64) -> Int {
 // This seed puts a line of the noise's grid right by its usual row.
 expect 133 <= swells_in(2000, 144) <= 300
 
+// Chance evens out in a loop this long, which leaves the pace that the seed itself gives.
+test "no seed makes a drift much faster or slower than was asked" {
+  set_time_limit(120s)
+  expect 1500 <= swells_in(20_000, u64(each(0..300))) <= 2700
+}
+
 // With seed 6, the 10-second loop's raw noise stays near the top of its range throughout.
 test "a short loop swells both ways too" {
   seconds = each(1, 5, 10, 20)

@@ -33,6 +33,7 @@ pub fn Swell.gain(self, surge: Surge) -> F64 {
 // Smooth noise whose tile is exactly as long as the loop.
 pub type Drift {
   noise: perlin.Noise,
+  row: F64,  // The noise has two dimensions. Time runs along one, and the other stays here.
   cells: perlin.Period,
   frames: FrameCount,
   mean: F64,
@@ -42,8 +43,9 @@ pub type Drift {
 // As measured, this noise rises through its mean about once in this many cells of its grid.
 const cells_per_swell = 1.8
 
-// The noise has two dimensions. Time runs along one, and the other stays here.
-const noise_row = 0.37
+// A drift stays on this row of its noise, unless it would swell over this many times too often.
+const usual_row = 0.37
+const max_haste = 1.3
 
 // A tile that's flatter than this isn't stretched any further, since it may be perfectly flat.
 const min_deviation = 0.01
@@ -52,15 +54,17 @@ const min_deviation = 0.01
 pub fn Drift.new(format: Format, seconds: DriftSeconds, seed: u64) -> Drift {
   wanted = (cells_per_swell * format.seconds() / seconds).round()
   cells = max(wanted, 1.0).to_int() else panic("a loop has a finite length")
-  noise = perlin.Noise { grid_spacing: 1.0, seed, kind: :tiled(cells), octaves: 2, gain: 0.4 }
+  noise = tiled_noise(cells, seed)
+  row = row_for(seed)
 
   // A tile of a few cells can lie all on one side of 0, which would hold a short loop's bed at one
   // end of its swell. So each is measured and centered. The start of a long one speaks for it all.
-  values = List.filled_by(min(cells, 512) * 16, i => noise.sample(F64(i) / 16.0, noise_row))
+  values = List.filled_by(min(cells, 512) * 16, i => noise.sample(F64(i) / 16.0, row))
   mean = values.sum() / F64(values.size)
   variance = values.sum(value => (value - mean).powi(2)) / F64(values.size)
   Drift {
     noise,
+    row,
     cells,
     frames: format.frames,
     mean,
@@ -68,9 +72,27 @@ pub fn Drift.new(format: Format, seconds: DriftSeconds, seed: u64) -> Drift {
   }
 }
 
+fn tiled_noise(cells: perlin.Period, seed: u64) -> perlin.Noise {
+  perlin.Noise { grid_spacing: 1.0, seed, kind: :tiled(cells), octaves: 2, gain: 0.4 }
+}
+
+// The seed shifts the noise's grid, and near a grid line the noise crosses 0 in every cell. So the
+// usual row is tried on a long tile, and if it's too hasty, the row half a cell away is used.
+fn row_for(seed: u64) -> F64 {
+  cells = 2048
+  noise = tiled_noise(cells, seed)
+  values = List.filled_by(cells * 8, i => noise.sample(F64(i) / 8.0, usual_row))
+  var swells = 0.0
+  for i in 1..values.size {
+    if values[i - 1] < 0.0 <= values[i] { swells += 1.0 }
+  }
+
+  if swells * cells_per_swell / F64(cells) > max_haste { usual_row + 0.5 } else { usual_row }
+}
+
 pub fn Drift.at(self, position: Int) -> Surge {
   x = F64(position * @cells) / F64(@frames)
-  ((@noise.sample(x, noise_row) - @mean) / @deviation).tanh()
+  ((@noise.sample(x, @row) - @mean) / @deviation).tanh()
 }
 
 // A bed's present gain, with the lowest and the highest that it has had, all in decibels.

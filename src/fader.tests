@@ -48,7 +48,7 @@ test "a drift centers on the base level, nears both ends, and swells about as of
   }
 
   // This asks for 200. How near the seed puts the noise's row to a grid line moves the average
-  // between 170 and 250, and chance adds to that, so the promise is a factor of 1.5 either way.
+  // between 155 and 265, and chance adds to that, so the promise is a factor of 1.5 either way.
   expect 133 <= swells <= 300
 }
 

@@ -11,6 +11,22 @@
 - **Does "identical output" hold from one version to the next?** It's taken to be about one version,
   so a fault in the sound is mended even though that changes what a scene and seed give. The digest
   in test/coast.py keeps that from happening by accident.
+- **Is -1 dBFS meant for the samples, or for the wave between them?** For the samples. At 8000 Hz,
+  rain that's held there can reach +0.3 dBFS between samples, and clip in a player. From 22050 Hz up
+  it stayed under 0 in trials. A true-peak limit would make such loops quieter.
+- **Is the target for the loop as it repeats, or for the file played once?** As it repeats. A meter
+  that reads the coast scene once differs by up to 0.1 dB, but by 0.3 dB if it's cut to 10 seconds,
+  and by 1.3 dB at 2 seconds.
+- **Should a drift that's longer than the loop swell less?** It swells over nearly its whole range in
+  each pass, so `drift 600s` in a 10-second loop pumps every 10 seconds, and the report doesn't say
+  so. It could swell less, or be refused.
+- **Should a short loop have an exact number of swells?** It's left to chance. A minute of
+  `drift 10s` usually has 4 to 9, and about one seed in 40 gives 3 or fewer.
+- **Should Ctrl-C clean up?** It doesn't, so it leaves a hidden file beside the output, which can be
+  as large as the loop. Cleaning up would mean watching for signals while rendering.
+- **What if the disk fails at the very end of a save?** The exit code is 2, although the report has
+  been printed. If all that failed was syncing the folder, the whole new file is already in place,
+  which falls short of rule 7. Putting the old one back would mean writing to a disk that's failing.
 
 ## Rules that must always hold
 1. My loop holds exactly the number of samples that I asked for.
@@ -38,6 +54,6 @@
   that reads a short file just once may differ.
 - A loop that falls short of its target loudness is still saved, with exit code 0.
 - The report is printed just before the new file takes its place. If it can't be printed, nothing is
-  saved, and if the save then fails, the exit code is 2 although there's a report.
-- The output has to be a file, and not a pipe. A run that's interrupted can leave a hidden temporary
-  file beside it, which the next save to that name removes.
+  saved.
+- The output has to be a file, and not a pipe. The next save to its name removes any hidden
+  temporary file that an interrupted run left beside it.

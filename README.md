@@ -44,7 +44,7 @@ Lines may be in any order, and `#` starts a comment.
 |-|-|
 | `level -3` | The base gain in dB. The kinds are about equally loud at the same level. |
 | `swell -6..0` | The minimum and maximum gain in dB, from -80 to 20, with the level between them. |
-| `drift 30s` | Roughly the time from one swell to the next, at least 0.5s. |
+| `drift 30s` | Roughly the time from one swell to the next, at least 0.5s. Over a long loop it averages within about a third of this, depending on the seed. |
 | `pan -0.3` | From -1 (left) to 1 (right). The default is 0. |
 
 ## What's proved, and what's tested
@@ -52,13 +52,13 @@ Lines may be in any order, and `#` starts a comment.
 The proofs are about runs that don't panic.
 
 Proved:
-- **Length.** A length that's accepted becomes exactly that many frames. The bytes that the command
-  saves are a header and exactly that many frames, and the header gives the same count and rate.
-  Reading the numbers from the scene's text is only tested.
+- **Length.** A length is accepted if, and only if, it's a whole number of samples that a WAV file
+  holds, and it becomes exactly that many frames. The bytes that are made for the file are a header
+  and exactly that many frames, and the header gives the same count and rate.
 - **The scene that's played** is the one that was read, with only its seed replaced by `--seed`. Each
   bed has its own kind, swell and pan. Each frame that's converted for the file is the mixer's frame
   for that position, times one master gain, so nothing fades or lags on the way. How the mixer makes
-  and adds up its sounds, and how fast a bed drifts, are only tested.
+  its sounds from the seed and adds them up, and how fast a bed drifts, are only tested.
 - **Gain.** Each bed's gain in dB stays between the minimum and maximum of its swell. Its row in the
   printed report has its kind, and a range that's inside its swell and takes in its gain at every
   frame. That the range is no wider than the loop's, turning decibels into a factor, multiplying the
@@ -67,19 +67,21 @@ Proved:
   number under 10^12 and the master gain isn't negative are checked at run time. The peak that the
   report prints is only tested.
 - **Falling short.** The report only says that the target was met if the program's meter reads
-  within 0.001 dB of it at that master gain. Otherwise the gain is what takes the peak to -1 dBFS,
-  and the report gives how far under the target the meter reads at that gain. Or else the mix is far
-  too quiet to hear, and is reported as silent. That the meter measures the loop rightly, and that
-  the search for the gain ends, are only tested.
+  within 0.001 dB of it, at the master gain that the file is saved with. Otherwise it gives how far
+  under the target the meter reads at that gain, or else the mix is far too quiet to hear and is
+  reported as silent. That the meter measures the loop rightly, that a loop that falls short reaches
+  all the way to -1 dBFS, and that the search for the gain ends, are only tested.
 - **16 bits.** A sample is rounded to the nearest step, stops at ±32767, never takes the opposite
   sign, and becomes two bytes that read back as that number. That no sample is NaN is checked at run
-  time, and that those bytes reach the file unchanged is only tested.
+  time.
 - **Repeatability.** The compiler checks that rendering uses no clock, file or outside randomness,
   so it depends on the scene and seed alone.
 - **Your files.** Saving the output is the only way that the program changes a file, and it's only
   saved after a check has found that it isn't the scene file.
 
 Only tested:
+- **Both ends.** The proofs don't cover turning the scene's text into its settings, or that the
+  bytes that are made reach the file unchanged.
 - **The loop point.** The mixer's position is proved to go from the last frame to the first. That
   the sound there is the same is tested: playing on past the end gives the first pass again, to far
   less than a 16-bit step. Saved files are compared with that, and searched for a click, a jump or a

@@ -21,7 +21,7 @@ type OutputIsScene {}
 // The one save that's checked below is the only way that any file is changed.
 claim never uses files except [files.read, save_loop]
 
-// Saves the loop and prints its report. If either fails, the output is left as it was.
+// Saves the loop and prints its report. Whatever fails, the output is the old file or the new one.
 fn save_loop(options: Options) {
   claim never uses files except [files.read, io.save_with]
   claim before io.save_with(out, _, _) { io.is_same_file(options.scene.path(), out) returned false }

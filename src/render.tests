@@ -107,18 +107,19 @@ test "a separate meter agrees for each kind of bed at the usual rates, on target
 // Measured over one pass, in blocks that were stretched to fit it, these missed by up to 0.9 dB.
 test "a short loop with a wide swell is as loud as asked when it's played over and over" {
   set_time_limit(120s)
-  bed = Bed { kind: :wind, swell: Swell { low: -70.0, level: -30.0, high: 10.0 }, drift: 1.0 }
+  swell = Swell { low: -70.0, level: -30.0, high: 10.0 }
+  bed = Bed { kind: :wind, swell, drift: each(0.5, 1.0) }
   format = Format { frames: each(4720, 7920), rate: 8000 }
   expect_true_report(Scene { format, loudness: -40.0, seed: u64(each(0..10)), beds: [bed] })
 }
 
 // The lulls of these loops are under the meter's absolute gate at one master gain, and above it at
-// another. The first was reported as 1.5 dB quieter than it was. The second was 0.2 dB too loud,
-// and was reported as short.
+// another. Unless they're measured at the gain that's used, the first is reported as 2 dB quieter
+// than it is, and the second is 0.2 dB too loud and is reported as short.
 test "a loop with deep lulls and its peak at the ceiling is as loud as the report says" {
   set_time_limit(120s)
-  (target, seed) = each((0.0, 655), (-14.0, 261))
-  bed = Bed { kind: :wind, swell: Swell { low: -60.0, level: -52.0, high: 20.0 }, drift: 10.0 }
+  (target, seed) = each((0.0, 113), (-14.0, 2595))
+  bed = Bed { kind: :wind, swell: Swell { low: -60.0, level: -52.0, high: 20.0 }, drift: 2.0 }
   format = Format { frames: 96_000, rate: 48_000 }
   expect_true_report(Scene { format, loudness: target, seed: u64(seed), beds: [bed] })
 }
@@ -131,7 +132,7 @@ test "a separate meter agrees with the report, however deep the lulls are" (
   seed: u64,
 ) {
   set_time_limit(120s)
-  bed = Bed { kind, swell: Swell { low: -80.0, level, high: 20.0 }, drift: 10.0 }
+  bed = Bed { kind, swell: Swell { low: -80.0, level, high: 20.0 }, drift: 3.0 }
   format = Format { frames: 3 * 22_050, rate: 22_050 }
   for target in [loudness, 0.0] {
     expect_true_report(Scene { format, loudness: target, seed, beds: [bed] })
@@ -141,9 +142,9 @@ test "a separate meter agrees with the report, however deep the lulls are" (
 // A block that ends as the surf falls away is just above the relative gate, and only reaches it by
 // the standard's delay of low sounds.
 test "a separate meter agrees on which side of the gate a steep swell's edge is" {
-  bed = Bed { kind: :surf, swell: Swell { low: -80.0, level: -80.0, high: 20.0 }, drift: 10.0 }
+  bed = Bed { kind: :surf, swell: Swell { low: -80.0, level: -80.0, high: 20.0 }, drift: 3.0 }
   format = Format { frames: 3 * 22_050, rate: 22_050 }
-  expect_true_report(Scene { format, loudness: 0.0, seed: 11, beds: [bed] })
+  expect_true_report(Scene { format, loudness: 0.0, seed: 80, beds: [bed] })
 }
 
 test "the quietest bed is still brought up to the target" {

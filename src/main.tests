@@ -3,6 +3,7 @@ import server/scenarios {
   CommandResult, check_all_or_nothing, check_concurrent, read_file, read_file_bytes, run_command,
   write_file,
 }
+import ./listener { frames_of, measures_as }
 
 const beds = "wind level -6 swell -12..-3 drift 1s\nwind level -9 swell -9..-9 drift 1s pan 0.5\n"
 const breeze = "length 0.5s\nrate 8000\nseed 7\n{beds}"
@@ -64,6 +65,139 @@ test "the report says when the target is out of reach" with scenarios {
       "peak      0 of 32767",
     ]
   })
+}
+
+// Runs a scene, and checks its report. The file has to be as long and as loud as that says, and the
+// step over its loop point no larger than the steps on either side.
+fn expect_loop(scene_text: Str, report: [Str], options: Str = "") {
+  wanted = scene.parse(scene_text)
+  with_tool(() => {
+    write_file("a.scene", scene_text)
+    expect run_command("a.scene --out a.wav{options}")
+      == CommandResult { stdout: report.join("\n") + "\n" }
+
+    sound = frames_of(read_file_bytes("a.wav") else panic("the run succeeded"))
+    expect sound.size == wanted.format.frames
+    expect measures_as(sound, wanted.format.rate, wanted.loudness, 0.15)
+
+    around = sound[sound.size - 200..] + sound[..200]
+    steps = List.filled_by(399, i => (around[i + 1] - around[i]).peak())
+    expect steps.any(step => step > steps[199])
+  })
+}
+
+test "a drift ten times as long as the loop moves a tenth as far" with scenarios {
+  set_time_limit(120s)
+  scene_text = """
+    length 60s
+    rate 8000
+    seed 1
+    rain level 0 swell -6..6 drift 600s
+    """
+  expect_loop(scene_text, [
+    "loop      480,000 samples at 8000 Hz (60 s), seed 1",
+    "rain      gain -0.56 to 0.49 dB (swell -6..6, narrowed as its drift is longer than the loop)",
+    "loudness  -23 LUFS, after a master gain of -4.89 dB",
+    "peak      -9.70 dBFS (10720 of 32767)",
+  ])
+}
+
+test "a drift twice as long as the loop moves half as far" with scenarios {
+  scene_text = """
+    length 10s
+    rate 8000
+    wind level 0 swell -6..6 drift 20s
+    """
+  expect_loop(scene_text, [
+    "loop      80,000 samples at 8000 Hz (10 s), seed 0",
+    "wind      gain -2.76 to 2.52 dB (swell -6..6, narrowed as its drift is longer than the loop)",
+    "loudness  -23 LUFS, after a master gain of -3.88 dB",
+    "peak      -11.24 dBFS (8980 of 32767)",
+  ])
+}
+
+test "each side of a lopsided swell is narrowed toward the level" with scenarios {
+  scene_text = """
+    length 10s
+    rate 8000
+    seed 3
+    surf level -4 swell -20..0 drift 40s
+    """
+  expect_loop(scene_text, [
+    "loop      80,000 samples at 8000 Hz (10 s), seed 3",
+    "surf      gain -7.46 to -3.12 dB (swell -20..0, narrowed as its drift is longer than the loop)",
+    "loudness  -23 LUFS, after a master gain of 1.21 dB",
+    "peak      -9.57 dBFS (10884 of 32767)",
+  ])
+}
+
+test "a drift exactly as long as the loop isn't narrowed" with scenarios {
+  scene_text = """
+    length 0.7s
+    rate 8000
+    wind level 0 swell -6..6 drift 0.7s
+    """
+  expect_loop(scene_text, [
+    "loop      5,600 samples at 8000 Hz (0.7 s), seed 0",
+    "wind      gain -5.24 to 5.24 dB (swell -6..6)",
+    "loudness  -23 LUFS, after a master gain of -5.40 dB",
+    "peak      -11.41 dBFS (8811 of 32767)",
+  ])
+}
+
+test "a drift that's only just longer than the loop is narrowed" with scenarios {
+  scene_text = """
+    length 10s
+    rate 8000
+    surf level 0 swell -6..6 drift 10s
+    surf level 0 swell -6..6 drift 10.1s
+    """
+  expect_loop(scene_text, [
+    "loop      80,000 samples at 8000 Hz (10 s), seed 0",
+    "surf      gain -5.71 to 5.08 dB (swell -6..6)",
+    "surf      gain -5.69 to 5.20 dB (swell -6..6, narrowed as its drift is longer than the loop)",
+    "loudness  -23 LUFS, after a master gain of -6.06 dB",
+    "peak      -10.11 dBFS (10230 of 32767)",
+  ])
+}
+
+test "each bed is judged by its own drift" with scenarios {
+  set_time_limit(120s)
+  scene_text = """
+    length 320000 samples
+    rate 16000
+    loudness -26
+    seed 7
+    surf level -3 swell -6..0 drift 80s
+    wind level -10 swell -20..-3 drift 11s pan -0.3
+    rain level -12 swell -18..-8 drift 20s pan 0.2
+    """
+  expect_loop(
+    scene_text,
+    [
+      "loop      320,000 samples at 16000 Hz (20 s), seed 8",
+      "surf      gain -3.64 to -2.30 dB (swell -6..0, narrowed as its drift is longer than the loop)",
+      "wind      gain -19.34 to -3.47 dB (swell -20..-3)",
+      "rain      gain -17.49 to -8.55 dB (swell -18..-8)",
+      "loudness  -26 LUFS, after a master gain of -6.45 dB",
+      "peak      -10.04 dBFS (10319 of 32767)",
+    ],
+    " --seed 8",
+  )
+}
+
+test "a bed with no swell has nothing to narrow" with scenarios {
+  scene_text = """
+    length 2000 samples
+    rate 8000
+    surf level -5 swell -5..-5 drift 0.5s
+    """
+  expect_loop(scene_text, [
+    "loop      2,000 samples at 8000 Hz (0.25 s), seed 0",
+    "surf      gain -5.00 to -5.00 dB (swell -5..-5)",
+    "loudness  -23 LUFS, after a master gain of 2.77 dB",
+    "peak      -11.29 dBFS (8934 of 32767)",
+  ])
 }
 
 test "the same seed gives the same file, and --seed replaces the scene's" with scenarios {

@@ -109,6 +109,17 @@ pub spec fn Fader.covers(self, earlier: Fader) -> Bool {
   @lowest <= earlier.lowest and earlier.highest <= @highest
 }
 
+// The gain has never strayed from the level by more than this share of the way to either end.
+pub spec fn Fader.keeps_to(self, share: F64) -> Bool {
+  @swell.allows(@lowest, share) and @swell.allows(@highest, share)
+}
+
+// The margin is for rounding.
+spec fn Swell.allows(self, gain: F64, share: F64) -> Bool {
+  @level - gain <= share * (@level - @low) + 1e-9
+    and gain - @level <= share * (@high - @level) + 1e-9
+}
+
 pub fn Fader.new(swell: Swell, surge: Surge) -> Fader {
   claim identical(result.swell, swell)
   claim result.lowest == result.highest == swell.gain(surge)

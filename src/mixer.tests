@@ -4,6 +4,9 @@ import ./wav { Rate, to_pcm }
 
 type ShortLoop = Int where 1 <= it <= 20_000
 
+// At 8000 Hz, a drift can be exactly as long as one of these.
+type DriftLongLoop = Int where 4000 <= it <= 20_000
+
 fn steady(kind: Kind, level: F64 = 0.0) -> Bed {
   Bed { kind, swell: Swell { low: level, level, high: level }, drift: 2.0 }
 }
@@ -127,6 +130,56 @@ test "each bed swells at its own pace" {
 
     expect bed.drift / 1.5 <= 200.0 / swells <= bed.drift * 1.5
   }
+}
+
+// Returns a lone bed's track as it is at the start of each block of the loop.
+fn blocks_of(bed: Bed, frames: Int, seed: u64) -> List<Track> {
+  var mixer = Mixer.new(scene_of([bed], frames, seed: seed)), blocks = List<Track>()
+  for position in 0..frames {
+    _ = mixer.next()
+    if position % block_frames == 0 { blocks.push(mixer.tracks[0]) }
+  }
+
+  blocks
+}
+
+// The drifts are counted in loops, and the two of a pair fit the same noise into one.
+test "a drift that's longer than the loop moves at the same moments, by its share of the way" (
+  bed: Bed,
+  frames: DriftLongLoop,
+  seed: u64,
+) {
+  set_time_limit(120s)
+  length = F64(frames) / 8000.0
+  (faster, slower) = each((1.0, 1.1), (1.25, 10.0), (2.0, 1e5))
+  further = blocks_of(Bed { ..bed, drift: faster * length }, frames, seed)
+  for i, track in blocks_of(Bed { ..bed, drift: slower * length }, frames, seed) {
+    distance = further[i].fader.gain - bed.swell.level
+    expect (track.fader.gain - bed.swell.level).is_near(distance * faster / slower, 1e-9)
+  }
+}
+
+test "a bed has the tone of its place in its swell, and the same tone if it has no swell" (
+  frames: ShortLoop,
+  drift: fader.DriftSeconds,
+  seed: u64,
+) {
+  set_time_limit(120s)
+  flat = Bed { ..steady(each(Kind.rain, :wind)), drift }
+  flat_blocks = blocks_of(flat, frames, seed)
+
+  // In this swell, a gain is its own place.
+  swell = Swell { low: -1.0, level: 0.0, high: 1.0 }
+  for i, track in blocks_of(Bed { ..flat, swell }, frames, seed) {
+    var retuned = copy track.voice
+    retuned.start_block(i * block_frames, track.fader.gain)
+    expect track.voice == retuned and flat_blocks[i].voice == retuned
+  }
+}
+
+test "surf's waves are the same however slow its drift is" {
+  slow = Bed { ..steady(:surf), drift: each(2.1, 600.0) }
+  expect play(scene_of([slow], 16_000)) == play(scene_of([steady(:surf)], 16_000))
 }
 
 test "a mix is the sum of its beds, each as it sounds alone" {

@@ -26,6 +26,12 @@ pub spec fn is_range_of(fader: Fader, scene: Scene, bed: Int, count: Int) -> Boo
     }
 }
 
+// If this bed's drift is longer than the loop, the fader has only gone its share of the way.
+pub spec fn keeps_its_share(fader: Fader, scene: Scene, bed: Int) -> Bool {
+  length = F64(scene.format.frames) / F64(scene.format.rate)
+  scene.beds.get(bed) is some(own) and if own.drift > length { fader.keeps_to(length / own.drift) }
+}
+
 // No sample in the scene's first `count` frames is further from 0 than this.
 pub spec fn stays_within(peak: F64, scene: Scene, count: Int) -> Bool {
   every position in 0..count {
@@ -83,6 +89,7 @@ pub fn Playback.next(edit self) -> Frame {
 pub fn Playback.faders(self) -> List<Fader> {
   claim result.size == @scene.beds.size
   claim every bed, fader in result { is_range_of(fader, @scene, bed, @count) }
+  claim every bed, fader in result { keeps_its_share(fader, @scene, bed) }
 
   @mixer.faders()
 }

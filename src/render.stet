@@ -1,7 +1,7 @@
 // Turns a scene into a normalized WAV file. It plays the loop twice, once to measure it and once
 // to write it, so that hours of sound never have to be held in memory.
 import ./loudness { Measurement }
-import ./playback { Playback, is_range_of, mix_at, stays_within }
+import ./playback { Playback, is_range_of, keeps_its_share, mix_at, stays_within }
 import ./report { Report }
 import ./scene { Scene }
 import ./wav
@@ -32,6 +32,11 @@ pub fn render<E>(scene: Scene, add: fn([u8]) fails E) -> Report fails E uses not
 
   claim if succeeds {
     every bed, fader in result.faders { is_range_of(fader, scene, bed, scene.format.frames) }
+  }
+
+  // A drift that's longer than the loop doesn't pump: that range is within its share of the swell.
+  claim if succeeds {
+    every bed, fader in result.faders { keeps_its_share(fader, scene, bed) }
   }
 
   // It gives the normalization that the file was written with, which aimed at the scene's target.

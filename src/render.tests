@@ -199,8 +199,9 @@ fn swelling(kind: Kind) -> Bed {
 // stand out from chance.
 test "a saved loop has no click, jump or dip where it starts again" {
   set_time_limit(120s)
-  beds = [swelling(each(Kind.all))]
-  loudness: Lufs = each(-23.0, 0.0)
+  bed = swelling(each(Kind.all))
+  (loudness, drift) = each((-23.0, 1.0), (0.0, 1.0), (-23.0, 2.0), (-23.0, 3600.0))
+  beds = [Bed { ..bed, drift }]
   format = Format { frames: 12_007, rate: 8000 }
 
   // These are the sound's power and how sharply it bends, for 100 ms on each side of the seam.

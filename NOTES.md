@@ -17,9 +17,6 @@
 - **Is the target for the loop as it repeats, or for the file played once?** As it repeats. A meter
   that reads the coast scene once differs by up to 0.1 dB, but by 0.3 dB if it's cut to 10 seconds,
   and by 1.3 dB at 2 seconds.
-- **Should a drift that's longer than the loop swell less?** It swells over nearly its whole range in
-  each pass, so `drift 600s` in a 10-second loop pumps every 10 seconds, and the report doesn't say
-  so. It could swell less, or be refused.
 - **Should a short loop have an exact number of swells?** It's left to chance. A minute of
   `drift 10s` usually has 4 to 9, and about one seed in 40 gives 3 or fewer.
 - **Should Ctrl-C clean up?** It doesn't, so it leaves a hidden file beside the output, which can be
@@ -31,19 +28,25 @@
 ## Rules that must always hold
 1. My loop holds exactly the number of samples that I asked for.
 2. I can't hear where it loops: the frame after the last one is the first frame of the next pass,
-   and nothing jumps there.
+   and nothing jumps there, however slow a drift is.
 3. A bed's gain never goes below the minimum or above the maximum that I gave it.
 4. A loud sample never wraps around, and every sample fits in 16 bits.
 5. The same scene file and seed give me the same file, byte for byte.
 6. The loop is as loud as I asked, or else the report tells me that it isn't.
 7. A run that fails leaves my files as they were, and no run overwrites my scene.
+8. When a bed's drift is longer than the loop, its gain never strays from its level by more than its
+   share of the way to its minimum or its maximum. Its share is the loop's length divided by its
+   drift.
+9. A scene with no drift longer than its loop sounds exactly as it did.
 
 ## Other rules that a user would notice
 - A bed's gain is its own fader, before its pan and the master gain that normalizes the mix. So
   raising every bed by the same amount changes nothing.
 - Gains move in steps of 32 samples.
-- A drift is adjusted to fit the loop. If it's longer than the loop, the bed still swells in each
+- A drift is adjusted to fit the loop. If it's longer than the loop, the bed still moves in each
   pass, so for a constant gain, give the swell the same minimum and maximum.
+- A drift is read to about 16 digits, so one that only passes the loop's length in a later digit
+  counts as being as long as the loop.
 - Drift also changes a bed's tone, even at a constant gain: wind rises in pitch, and rain has more
   drops. Neither gets louder for it, so that's left to the gain.
 - Surf's waves are part of its sound and not of its gain, so they come and go whatever its swell is.

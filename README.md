@@ -44,8 +44,21 @@ Lines may be in any order, and `#` starts a comment.
 |-|-|
 | `level -3` | The base gain in dB. The kinds are about equally loud at the same level. |
 | `swell -6..0` | The minimum and maximum gain in dB, from -80 to 20, with the level between them. |
-| `drift 30s` | Roughly the time from one swell to the next, at least 0.5s. Over a long loop it averages within about a third of this, depending on the seed. |
+| `drift 30s` | Roughly the time from one swell to the next, at least 0.5s. Over a long loop it averages within about a third of this, depending on the seed. If it's longer than the loop, the bed moves less far, as below. |
 | `pan -0.3` | From -1 (left) to 1 (right). The default is 0. |
+
+### A drift that's longer than the loop
+
+A loop has to come back to where it began, so such a bed moves in each pass, but less far. Its
+*share* is the loop's length divided by its drift, and its gain in dB goes only that share of the way
+from its level toward its minimum or its maximum. In a 60-second loop,
+`rain level 0 swell -6..6 drift 600s` stays within 0.6 dB of its level, and the report says:
+
+    rain      gain -0.56 to 0.49 dB (swell -6..6, narrowed as its drift is longer than the loop)
+
+Wind's change of pitch and rain's change of drops shrink by the same share, and surf's waves stay as
+they are. That holds for a bed whose minimum equals its maximum too, though its row has no remark.
+Each bed is judged by its own drift, and one that's exactly as long as the loop isn't narrowed.
 
 ## What's proved, and what's tested
 
@@ -63,6 +76,10 @@ Proved:
   printed report has its kind, and a range that's inside its swell and takes in its gain at every
   frame. That the range is no wider than the loop's, turning decibels into a factor, multiplying the
   sound by it and laying out the rows are only tested.
+- **Slow drifts.** If a bed's drift is longer than the loop, its gain never strays from its level by
+  more than its share of the way to its minimum or its maximum, give or take a billionth of a
+  decibel. That it goes as far as it should, that its tone follows, the remark in its row, and that
+  other beds aren't narrowed, are only tested.
 - **Peak.** No sample is converted to more than 29204, which is -1 dBFS. That the mix's peak is a
   number under 10^12 and the master gain isn't negative are checked at run time. The peak that the
   report prints is only tested.
@@ -85,7 +102,7 @@ Only tested:
 - **The loop point.** The mixer's position is proved to go from the last frame to the first. That
   the sound there is the same is tested: playing on past the end gives the first pass again, to far
   less than a 16-bit step. Saved files are compared with that, and searched for a click, a jump or a
-  dip at the loop point.
+  dip at the loop point, with slow drifts as well as fast ones.
 - **Loudness.** The meter reads EBU test signals, and saved files are measured by separate meters in
   src/listener.tests, at any rate, and test/coast.py, both on target and short of it. They have to
   agree with the report to 0.05 dB, or 0.15 dB below 22050 Hz, plus up to 0.3 dB for rounding to 16
@@ -93,6 +110,8 @@ Only tested:
   loop of a few seconds by some tenths of a decibel more.
 - **Tone.** A drift's change of tone alters the loudness of rain by up to about 0.2 dB, and of wind
   by up to about 0.5 dB.
+- **The same sound as before.** test/coast.py and test/unchanged.sh hold digests of three scenes'
+  files, in which no drift is longer than the loop.
 - A save that fails or is killed leaves the old file or the whole new one. A report that can't be
   printed leaves the old one.
 

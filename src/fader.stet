@@ -17,6 +17,9 @@ pub data Swell { low: Decibels, level: Decibels, high: Decibels } where low <= l
 // Where a gain is in its swell: -1 at the bottom, 0 at the base level and 1 at the top.
 pub type Surge = F64 where -1.0 <= it <= 1.0
 
+// How much of the way from its level to each end of its swell a bed may go.
+pub type Share = F64 where 0.0 <= it <= 1.0
+
 // Returns the factor that scales a signal by this many decibels.
 pub fn amplitude(decibels: F64) -> F64 { (10.0).pow(decibels / 20.0) }
 
@@ -25,9 +28,17 @@ pub fn Swell.gain(self, surge: Surge) -> F64 {
   claim if surge == 0.0 { result == @level }
   claim if surge == 1.0 { result >= @high - 1e-9 }
   claim if surge == -1.0 { result <= @low + 1e-9 }
+  claim every share: Share {
+    if surge.abs() <= share + 1e-12 { @allows(result, share) }
+  }
 
   reach = if surge < 0.0 { @level - @low } else { @high - @level }
   (@level + surge * reach).clamp(@low, @high)  // Rounding could overshoot an end.
+}
+
+// A loop has to come back to where it began, so a drift that's longer than the loop moves less far.
+pub fn share_for(format: Format, seconds: DriftSeconds) -> Share {
+  if seconds > format.seconds() { format.seconds() / seconds } else { 1.0 }
 }
 
 // Smooth noise whose tile is exactly as long as the loop.
@@ -38,6 +49,7 @@ pub type Drift {
   frames: FrameCount,
   mean: F64,
   deviation: F64,
+  pub readonly share: Share,
 }
 
 // As measured, this noise rises through its mean about once in this many cells of its grid.
@@ -69,6 +81,7 @@ pub fn Drift.new(format: Format, seconds: DriftSeconds, seed: u64) -> Drift {
     frames: format.frames,
     mean,
     deviation: max(variance.sqrt(), min_deviation),
+    share: share_for(format, seconds),
   }
 }
 
@@ -91,8 +104,11 @@ fn row_for(seed: u64) -> F64 {
 }
 
 pub fn Drift.at(self, position: Int) -> Surge {
+  claim result.abs() <= @share + 1e-12
+
   x = F64(position * @cells) / F64(@frames)
-  ((@noise.sample(x, @row) - @mean) / @deviation).tanh()
+  full: Surge = ((@noise.sample(x, @row) - @mean) / @deviation).tanh()
+  full * @share
 }
 
 // A bed's present gain, with the lowest and the highest that it has had, all in decibels.

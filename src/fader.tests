@@ -28,6 +28,16 @@ test "the drift runs on past the loop's end into its own start" (
   expect drift.at(format.frames + position).is_near(drift.at(position), 1e-7)
 }
 
+test "a drift that's exactly as long as the loop has all of its swell" (frames: FrameCount) {
+  // These rates make any length a short decimal, as a scene would give it.
+  (rate, places) = each((10_000, 4), (100_000, 5))
+  written = "{frames / rate}.{(frames % rate).zero_pad(places)}"
+  if written.to_float() is some(number) and DriftSeconds.of(number) is some(seconds) {
+    expect share_for(Format { frames, rate }, seconds) == 1.0
+    expect share_for(Format { frames: frames - 1, rate }, seconds) < 1.0
+  }
+}
+
 test "the fastest drift tiles over the longest loop" {
   drift = Drift.new(Format { frames: max_frames, rate: min_rate }, min_drift_seconds, 1)
   expect drift.at(max_frames) == drift.at(0)
@@ -69,10 +79,11 @@ test "no seed makes a drift much faster or slower than was asked" {
 }
 
 // With seed 6, the 10-second loop's raw noise stays near the top of its range throughout.
-test "a short loop swells both ways too" {
+test "a short loop swells both ways too, by its share" {
   seconds = each(1, 5, 10, 20)
   drift = Drift.new(Format { frames: seconds * 8000, rate: 8000 }, 10.0, u64(each(0..50)))
-  surges = List.filled_by(200, i => F64(drift.at(i * seconds * 40)))
+  share = min(F64(seconds) / 10.0, 1.0)
+  surges = List.filled_by(200, i => drift.at(i * seconds * 40) / share)
   expect (surges.sum() / 200.0).abs() < 0.15
   expect surges.any(surge => surge < -0.5) and surges.any(surge => surge > 0.5)
 }

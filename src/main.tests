@@ -20,10 +20,10 @@ test "it saves the loop and prints a report" with scenarios {
   with_tool(() => {
     report = """
       loop      4,000 samples at 8000 Hz (0.5 s), seed 7
-      wind      gain -11.75 to -3.51 dB (swell -12..-3)
+      wind      gain -8.88 to -4.76 dB (swell -12..-3, narrowed as its drift is longer than the loop)
       wind      gain -9.00 to -9.00 dB (swell -9..-9)
-      loudness  -23 LUFS, after a master gain of 0.94 dB
-      peak      -10.39 dBFS (9906 of 32767)
+      loudness  -23 LUFS, after a master gain of 1.20 dB
+      peak      -13.57 dBFS (6867 of 32767)
 
       """
     expect run_command("in --out a.wav") == CommandResult { stdout: report }
@@ -55,7 +55,7 @@ test "the report says when the target is out of reach" with scenarios {
   with_tool(() => {
     write_file("loud", "loudness 0\n{breeze}")
     expect run_command("loud -o a.wav").stdout.lines()[3..] == [
-      "loudness  13.61 dB short of 0 LUFS, as a master gain above 10.33 dB risks clipping",
+      "loudness  10.43 dB short of 0 LUFS, as a master gain above 13.78 dB risks clipping",
       "peak      -1.00 dBFS (29204 of 32767)",
     ]
 

@@ -4,7 +4,7 @@
 // loop, so they repeat exactly. All that's carried from frame to frame is ringing that dies away,
 // and a mixer starts by playing the loop's end, so its first frame has that ringing in it already.
 import random { Rng }
-import ./fader { Drift, Fader, Surge, amplitude }
+import ./fader { Drift, Fader, Surge, amplitude, share_for }
 import ./filter { Filter }
 import ./frame { Frame, silence }
 import ./rain { Rain }
@@ -67,16 +67,19 @@ type Track {
 }
   // What scales the sound is the fader's gain, which is inside its swell.
   claim identical(@factors, @pan * amplitude(@fader.gain))
+  claim @fader.keeps_to(@drift.share)
 
-// The track has the bed's kind of sound and its pan, and its gain is held to the bed's own swell.
-spec fn Track.plays(self, bed: Bed) -> Bool {
+// The track has the bed's kind of sound and its pan, and its gain is held to the bed's own share of
+// its own swell.
+spec fn Track.plays(self, bed: Bed, format: Format) -> Bool {
   @voice.kind() == bed.kind
     and identical(@pan, frame.panned(bed.pan))
     and identical(@fader.swell, bed.swell)
+    and identical(@drift.share, share_for(format, bed.drift))
 }
 
 fn Track.new(bed: Bed, format: Format, edit seeds: Rng) -> Track {
-  claim result.plays(bed)
+  claim result.plays(bed, format)
 
   drift = Drift.new(format, bed.drift, seeds.next())
   fader = Fader.new(bed.swell, drift.at(0))
@@ -114,7 +117,8 @@ pub type Mixer { format: Format, tracks: List<Track>, position: Int }
 
 // Each of the scene's beds has a track, in the same order.
 pub spec fn Mixer.obeys(self, scene: Scene) -> Bool {
-  @tracks.size == scene.beds.size and every i in 0..@tracks.size { @tracks[i].plays(scene.beds[i]) }
+  @tracks.size == scene.beds.size
+    and every i in 0..@tracks.size { @tracks[i].plays(scene.beds[i], scene.format) }
 }
 
 // Returns a mixer whose next frame is the loop's first.

@@ -1,8 +1,9 @@
 // The summary that's printed after a loop is saved.
 import unicode
-import ./fader { Fader }
+import ./fader { Fader, share_for }
 import ./loudness { Normalization }
-import ./scene { Kind, Scene }
+import ./scene { Bed, Scene }
+import ./wav { Format }
 
 // `faders` has one for each of the scene's beds, and `peak` is the file's highest sample.
 pub data Report { scene: Scene, faders: List<Fader>, normalization: Normalization, peak: i16 }
@@ -13,7 +14,7 @@ fn Report.rows(self) -> List<List<Text>> {
   // After the loop's own row, each bed has one, in the scene's order.
   claim result.size == @faders.size + 3
   claim every bed, fader in @faders {
-    @scene.beds.get(bed) is some(own) and result[1 + bed] == bed_row(own.kind, fader)
+    @scene.beds.get(bed) is some(own) and result[1 + bed] == bed_row(own, @scene.format, fader)
   }
 
   claim result[1 + @faders.size] == ["loudness", @loudness_text()]
@@ -25,20 +26,22 @@ fn Report.rows(self) -> List<List<Text>> {
     ["loop", "{samples} at {format.rate} Hz ({seconds.without_exponent()} s), seed {@scene.seed}"],
   ]
 
-  for index, fader in @faders { rows.push(bed_row(@scene.beds[index].kind, fader)) }
+  for index, fader in @faders { rows.push(bed_row(@scene.beds[index], format, fader)) }
 
   rows.push(["loudness", @loudness_text()])
   rows.push(["peak", @peak_text()])
   rows
 }
 
-fn bed_row(kind: Kind, fader: Fader) -> List<Text> {
-  claim result.size == 2 and result[0] == kind.name
+fn bed_row(bed: Bed, format: Format, fader: Fader) -> List<Text> {
+  claim result.size == 2 and result[0] == bed.kind.name
   claim result[1].starts_with("gain {fader.lowest.to_fixed(2)} to {fader.highest.to_fixed(2)} dB")
 
   reached = "{fader.lowest.to_fixed(2)} to {fader.highest.to_fixed(2)} dB"
   allowed = "{fader.swell.low}..{fader.swell.high}"
-  [kind.name, "gain {reached} (swell {allowed})"]
+  is_narrowed = share_for(format, bed.drift) < 1.0 and fader.swell.low < fader.swell.high
+  remark = if is_narrowed { ", narrowed as its drift is longer than the loop" } else { "" }
+  [bed.kind.name, "gain {reached} (swell {allowed}{remark})"]
 }
 
 fn Report.loudness_text(self) -> Text {

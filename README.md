@@ -34,7 +34,7 @@ Lines may be in any order, and `#` starts a comment.
 
 | Line | Meaning |
 |-|-|
-| `length 60s` or `length 2880000 samples` | The loop's length. It has to be a whole number of samples, up to the 1,073,741,814 that a WAV file holds (6 hours at 48000 Hz). |
+| `length 60s` or `length 2880000 samples` | The loop's length. It has to be a whole number of samples, up to the 1,073,741,814 that a WAV file holds (6 hours at 48000 Hz). A length that falls between samples is refused, and the message gives the nearest count. |
 | `rate 48000` | Samples a second, from 8000 to 384000. |
 | `loudness -23` | The target in LUFS (ITU-R BS.1770), from -60 to 0. The default is -23. If it would take the peak above -1 dBFS, the loop is quieter, and the report says by how much. |
 | `seed 7` | A whole number that picks the noise. The default is 0. |
@@ -59,6 +59,24 @@ from its level toward its minimum or its maximum. In a 60-second loop,
 Wind's change of pitch and rain's change of drops shrink by the same share, and surf's waves stay as
 they are. That holds for a bed whose minimum equals its maximum too, though its row has no remark.
 Each bed is judged by its own drift, and one that's exactly as long as the loop isn't narrowed.
+
+## Limits
+
+- **The first frame isn't stored twice.** The file ends on the frame before it, so play it with no
+  gap and no overlap.
+- **The -1 dBFS ceiling is for the samples.** At low rates the wave between them can go higher. Rain
+  at 8000 Hz can reach +0.3 dBFS there, and clip in a player.
+- **Loudness is that of the loop as it repeats,** for a minute or more. A meter that reads the coast
+  scene just once differs by up to 0.1 dB, but by 0.3 dB if it's cut to 10 seconds, and by 1.3 dB at
+  2 seconds.
+- **The number of swells in a short loop is left to chance.** A minute of `drift 10s` usually has 4
+  to 9, and about one seed in 40 gives 3 or fewer.
+- **A scene and a seed give the same file within one version.** Between versions, the sound changes
+  only where a requested change or the mending of a fault calls for it.
+- **An interrupted run may leave a hidden file** beside the output, which can be as large as the
+  loop. The next save to that name removes it.
+- **A run that fails leaves your files as they were, with one exception.** If the disk fails once the
+  whole new file is in place, the run may fail and leave that file.
 
 ## What's proved, and what's tested
 

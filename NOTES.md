@@ -9,8 +9,8 @@ None.
    and nothing jumps there, however slow a drift is.
 3. A bed's gain never goes below the minimum or above the maximum that I gave it.
 4. A loud sample never wraps around, and every sample fits in 16 bits.
-5. The same scene file and seed give me the same file, byte for byte, within one version. A
-   scene's sound changes between versions only where a ticket or a fault calls for it.
+5. The same scene file, recordings and seed give me the same file, byte for byte, within one
+   version. A scene's sound changes between versions only where a ticket or a fault calls for it.
 6. The loop is as loud as I asked, or else the report tells me that it isn't.
 7. A run that fails leaves my files as they were, and no run overwrites my scene. The one
    exception is a disk that fails once the whole new file is in place: the run may then fail and
@@ -19,6 +19,9 @@ None.
    share of the way to its minimum or its maximum. Its share is the loop's length divided by its
    drift.
 9. A scene with no drift longer than its loop sounds exactly as it did.
+10. Every pass has each sound whole, exactly as often as I asked, even across the loop point.
+11. Each play's gain is within the level that I gave it.
+12. No run changes my recordings.
 
 ## Other rules that a user would notice
 - A bed's gain is its own fader, before its pan and the master gain that normalizes the mix. So
@@ -38,3 +41,16 @@ None.
 - The report is printed just before the new file takes its place. If it can't be printed, nothing is
   saved. If the disk fails after that, the exit code is 2 although there's a report.
 - The output has to be a file, and not a pipe.
+- A sound's plays and gains go by the seed, its name as it's written, and how many earlier lines have
+  that name. So renaming a recording moves its plays, and so may adding or removing an earlier line
+  with the same name. Changing a level or a pan moves nothing.
+- `times 1` plays a sound once, at a time that the seed picks.
+- A name in quotes ends at the next quote, and has no escapes. If the scene file is a link, a name
+  starts from the link's folder.
+- A recording's first and last samples fade to nothing, so one of one or two samples is silent. One
+  under 4 ms never reaches its full level.
+- A recording is cut short if any of the samples that its header promises are missing. Damage after
+  the last sample, as in an editor's tags, doesn't matter.
+- A recording has to be a file, and not a pipe.
+- The scene's text is read to its end before any recording is. Then each sound is checked in turn,
+  and the first that's refused decides the exit code.

@@ -112,7 +112,7 @@ fn Track.start_block(edit self, position: Int) {
 // Rumble that's too low to hear is taken out, since it would only use up headroom.
 fn Track.next(edit self) -> Frame { @rumble.split(@voice.next(edit @rng)).high * @factors }
 
-pub type Mixer { format: Format, tracks: List<Track>, position: Int }
+pub type Mixer { pub readonly format: Format, tracks: List<Track>, pub readonly position: Int }
   claim 0 <= @position < @format.frames
 
 // Each of the scene's beds has a track, in the same order.

@@ -1,14 +1,16 @@
 // Plays a scene from its first frame. Its claims tie each frame to the scene and the position
 // alone, so that a proof can tell that two playbacks of one scene are the same sound.
+import ./cue { Cue }
 import ./fader { Fader }
 import ./frame { Frame }
 import ./mixer { Mixer }
+import ./overlay { Overlay, are_cues_of, cues_for, with_sounds }
 import ./scene { Scene }
 
-// The scene's sound at a position, before the master gain. It's none only if the mixer panics.
+// The scene's beds and sounds at a position, before the master gain. It's none only after a panic.
 pub spec fn mix_at(scene: Scene, position: Int) -> Frame? {
-  (frame, _) = try stepped(try mixer_after(scene, position))
-  frame
+  (beds, _) = try stepped(try mixer_after(scene, position))
+  with_sounds(beds, try cues_of(scene), position % scene.format.frames)
 }
 
 // The gain in decibels that a bed has in the frame at a position.
@@ -46,8 +48,10 @@ spec fn mixer_after(scene: Scene, count: Int) -> Mixer? {
   later
 }
 
-// These two are for the spec functions, which can only call code that may not return if its result
-// is optional.
+// These three are for the spec functions, which can only call code that may not return if its
+// result is optional.
+pub fn cues_of(scene: Scene) -> List<Frozen<Cue>>? { cues_for(scene) }
+
 fn started(scene: Scene) -> Mixer? { Mixer.new(scene) }
 
 fn stepped(mixer: Mixer) -> (Frame, Mixer)? {
@@ -58,6 +62,7 @@ fn stepped(mixer: Mixer) -> (Frame, Mixer)? {
 
 pub type Playback {
   mixer: Mixer,
+  overlay: Overlay,
   pub readonly scene: ProofOnly<Scene>,
   pub readonly count: Int = 0,
   pub readonly peak: F64 = 0.0,  // the highest sample so far
@@ -65,6 +70,9 @@ pub type Playback {
   claim @count >= 0
   claim mixer_after(@scene, @count) is some(mixer) and identical(mixer, @mixer)
   claim @mixer.obeys(@scene)
+  claim @mixer.format == @scene.format and @mixer.position == @count % @scene.format.frames
+  claim cues_of(@scene) is some(cues) and identical(cues, @overlay.cues)
+  claim @overlay.frames == @scene.format.frames
   claim every bed in 0..@scene.beds.size {
     @mixer.fader(bed) is some(fader) and is_range_of(fader, @scene, bed, @count)
   }
@@ -73,14 +81,16 @@ pub type Playback {
 pub fn Playback.new(scene: Scene) -> Playback {
   claim identical(result.scene, scene) and result.count == 0
 
-  Playback { mixer: Mixer.new(scene), scene: proof_only(scene) }
+  Playback { mixer: Mixer.new(scene), overlay: Overlay.new(scene), scene: proof_only(scene) }
 }
 
 pub fn Playback.next(edit self) -> Frame {
   claim identical(@scene, old @scene) and @count == old @count + 1
   claim mix_at(@scene, old @count) is some(frame) and identical(frame, result)
 
-  mix = @mixer.next()
+  position = @mixer.position
+  beds = @mixer.next()
+  mix = @overlay.add_to(beds, position)
   @count += 1
   @peak = max(@peak, mix.peak())
   mix
@@ -92,4 +102,11 @@ pub fn Playback.faders(self) -> List<Fader> {
   claim every bed, fader in result { keeps_its_share(fader, @scene, bed) }
 
   @mixer.faders()
+}
+
+pub fn Playback.cues(self) -> List<Frozen<Cue>> {
+  claim cues_of(@scene) is some(cues) and identical(cues, result)
+  claim are_cues_of(result, @scene)
+
+  @overlay.cues
 }

@@ -1,7 +1,8 @@
 // Turns a scene into a normalized WAV file. It plays the loop twice, once to measure it and once
 // to write it, so that hours of sound never have to be held in memory.
 import ./loudness { Measurement }
-import ./playback { Playback, is_range_of, keeps_its_share, mix_at, stays_within }
+import ./overlay { are_cues_of }
+import ./playback { Playback, cues_of, is_range_of, keeps_its_share, mix_at, stays_within }
 import ./report { Report }
 import ./scene { Scene }
 import ./wav
@@ -39,6 +40,11 @@ pub fn render<E>(scene: Scene, add: fn([u8]) fails E) -> Report fails E uses not
     every bed, fader in result.faders { keeps_its_share(fader, scene, bed) }
   }
 
+  // It has the cues that were played, and each of the scene's sounds has its own.
+  claim if succeeds {
+    cues_of(scene) is some(cues) and identical(result.cues, cues) and are_cues_of(cues, scene)
+  }
+
   // It gives the normalization that the file was written with, which aimed at the scene's target.
   claim before Measurement.normalize(_, target, _) { target == scene.loudness }
   claim if succeeds {
@@ -67,5 +73,11 @@ pub fn render<E>(scene: Scene, add: fn([u8]) fails E) -> Report fails E uses not
     mix * factor
   }, add)
 
-  Report { scene, faders: playing.faders(), normalization, peak: wav.to_pcm(playing.peak * factor) }
+  Report {
+    scene,
+    faders: playing.faders(),
+    cues: playing.cues(),
+    normalization,
+    peak: wav.to_pcm(playing.peak * factor),
+  }
 }

@@ -1,11 +1,15 @@
+import math { tau }
 import ./fader { Swell, amplitude }
 import ./frame { Frame }
 import ./listener { frames_of, measures_as }
 import ./mixer { Mixer }
+import ./recording { Recording }
 import ./scene { Bed, Kind, Lufs }
+import ./sound { Level, Sound, Timing }
 import ./wav { Format, Rate }
 
 type ShortLoop = Int where 1 <= it <= 10_000
+type FewTimes = Int where 1 <= it <= 10
 type LowLevel = F64 where -80.0 <= it <= -20.0
 
 // Rounding moves a sample by up to half a step, which doesn't average out in a loop of a few
@@ -234,4 +238,43 @@ fn add_shares(edit totals: List<F64>, values: [F64]) {
 // Returns how many decibels the powers from `start` to `end` are above the average of them all.
 fn rise(powers: [F64], start: Int, end: Int) -> F64 {
   10.0 * (powers[start..end].sum() / F64(end - start) / (powers.sum() / F64(powers.size))).log10()
+}
+
+fn tone(hertz: F64, size: Int, level: Level, timing: Timing) -> Sound {
+  recording = Recording.new(8000, size, index => {
+    Frame { left: 0.9, right: 0.5 } * (tau * hertz * F64(index) / 8000.0).sin()
+  })
+
+  Sound { name: "tone.wav", recording: Frozen.of(recording.faded()), level, timing }
+}
+
+test "sounds count toward the loudness and the peak" (
+  bed: Bed,
+  level: Level,
+  times: FewTimes,
+  loudness: Lufs,
+  seed: u64,
+) {
+  set_time_limit(120s)
+  sounds = [tone(440.0, 900, level, :times(times)), tone(100.0, 3000, level, :at(8000))]
+  format = Format { frames: 10_000, rate: 8000 }
+  expect_true_report(Scene { format, loudness, seed, beds: [bed], sounds })
+}
+
+test "each sound has a row after the beds' rows, which stay as they were" {
+  beds = [swelling(:rain), swelling(:wind)]
+  sounds = [
+    tone(440.0, 8, Level { low: -18.0, high: -9.0 }, :times(1000)),
+    tone(440.0, 900, Level { low: 3.0, high: 3.0 }, :at(0)),
+    Sound { ..tone(440.0, 900, Level { low: -1.5, high: -1.5 }, :times(1)), name: "gull 2.wav" },
+  ]
+
+  bare = Scene { format: Format { frames: 10_000, rate: 8000 }, beds }
+  report = render(Scene { ..bare, sounds }, _ => {}).text()
+  expect report.lines()[..3] == render(bare, _ => {}).text().lines()[..3]
+  expect report.lines()[3..6] == [
+    "sound     gain -18.00 to -9.00 dB (tone.wav, 1000 times)",
+    "sound     gain 3.00 to 3.00 dB (tone.wav, once)",
+    "sound     gain -1.50 to -1.50 dB (gull 2.wav, once)",
+  ]
 }

@@ -1,23 +1,32 @@
 // The summary that's printed after a loop is saved.
 import unicode
+import ./cue { Cue }
 import ./fader { Fader, share_for }
 import ./loudness { Normalization }
 import ./scene { Bed, Scene }
 import ./wav { Format }
 
-// `faders` has one for each of the scene's beds, and `peak` is the file's highest sample.
-pub data Report { scene: Scene, faders: List<Fader>, normalization: Normalization, peak: i16 }
+// `faders` has one for each of the scene's beds, and `cues` one for each of its sounds. `peak` is
+// the file's highest sample.
+pub data Report {
+  scene: Scene,
+  faders: List<Fader>,
+  cues: List<Frozen<Cue>>,
+  normalization: Normalization,
+  peak: i16,
+}
 
 pub fn Report.text(self) -> Text { unicode.format_table(@rows(), []) }
 
 fn Report.rows(self) -> List<List<Text>> {
-  // After the loop's own row, each bed has one, in the scene's order.
-  claim result.size == @faders.size + 3
+  // After the loop's own row, each bed has one and then each sound, in the scene's order.
+  claim result.size == @faders.size + @cues.size + 3
   claim every bed, fader in @faders {
     @scene.beds.get(bed) is some(own) and result[1 + bed] == bed_row(own, @scene.format, fader)
   }
 
-  claim result[1 + @faders.size] == ["loudness", @loudness_text()]
+  claim every index, cue in @cues { result[1 + @faders.size + index] == sound_row(cue.value) }
+  claim result[1 + @faders.size + @cues.size] == ["loudness", @loudness_text()]
 
   format = @scene.format
   seconds = format.seconds().round_to(6)
@@ -27,6 +36,7 @@ fn Report.rows(self) -> List<List<Text>> {
   ]
 
   for index, fader in @faders { rows.push(bed_row(@scene.beds[index], format, fader)) }
+  for cue in @cues { rows.push(sound_row(cue.value)) }
 
   rows.push(["loudness", @loudness_text()])
   rows.push(["peak", @peak_text()])
@@ -42,6 +52,13 @@ fn bed_row(bed: Bed, format: Format, fader: Fader) -> List<Text> {
   is_narrowed = share_for(format, bed.drift) < 1.0 and fader.swell.low < fader.swell.high
   remark = if is_narrowed { ", narrowed as its drift is longer than the loop" } else { "" }
   [bed.kind.name, "gain {reached} (swell {allowed}{remark})"]
+}
+
+fn sound_row(cue: Cue) -> List<Text> {
+  (lowest, highest) = cue.gains()
+  count = cue.sound.timing.count()
+  how_often = if count == 1 { "once" } else { "{count} times" }
+  ["sound", "gain {lowest.to_fixed(2)} to {highest.to_fixed(2)} dB ({cue.sound.name}, {how_often})"]
 }
 
 fn Report.loudness_text(self) -> Text {

@@ -2,6 +2,7 @@
 import big { Integer }
 import decimal
 import ./fader { Decibels, DriftSeconds, Swell }
+import ./sound { Sound }
 import ./wav { Format, FrameCount, Rate }
 
 // Loudness can't be measured near -70 LUFS, where the standard stops counting a sound at all.
@@ -13,8 +14,13 @@ pub type Kind = rain | wind | surf
 
 pub data Bed { kind: Kind, swell: Swell, drift: DriftSeconds, pan: Pan = 0.0 }
 
-pub data Scene { format: Format, loudness: Lufs = -23.0, seed: u64 = 0, beds: List<Bed> }
-  where not beds.is_empty()
+pub data Scene {
+  format: Format,
+  loudness: Lufs = -23.0,
+  seed: u64 = 0,
+  beds: List<Bed>,
+  sounds: List<Sound> = [],
+} where not beds.is_empty() and sounds.all(sound => sound.fits(format.frames))
 
 // `line` is none if the scene as a whole is at fault.
 pub data Invalid { line: Int?, reason: Text }

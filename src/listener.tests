@@ -22,6 +22,10 @@ pub fn measures_as(sound: [Frame], rate: Int, expected: F64, tolerance: F64) -> 
   gated(blocks, -tolerance) - tolerance <= expected <= gated(blocks, tolerance) + tolerance
 }
 
+pub fn is_under_gate(sound: [Frame], rate: Int) -> Bool {
+  block_loudnesses(sound, rate).all(block => block <= -70.0)
+}
+
 fn gated(blocks: [F64], gate_error: F64) -> F64 {
   audible = blocks.filter(block => block > -70.0 + gate_error)
   threshold = average(audible) - 10.0 + gate_error

@@ -13,7 +13,7 @@ const peak_ceiling = amplitude(-1.0)
 // an absolute gate, and then those that are far below the average of the rest.
 const steps_per_second = 10
 const steps_per_block = 4
-const absolute_gate = -70.0
+pub const absolute_gate = -70.0
 const relative_gate = -10.0
 
 // Blocks fall in new places on each pass of a loop, and the gates may take more or fewer of them.
@@ -119,11 +119,12 @@ pub type Factor = F64 where it >= 0.0
 pub type Normalization =
   | on_target(factor: Factor)
   | held_by_peak(factor: Factor, shortfall: F64)  // The peak is at the ceiling, and it's too quiet.
+  | under_gate(factor: Factor)                    // The same, but it's too quiet even to measure.
   | silent
 
 pub fn Normalization.factor(self) -> F64 {
   match self {
-    :on_target(factor) | :held_by_peak(factor, _) => factor
+    :on_target(factor) | :held_by_peak(factor, _) | :under_gate(factor) => factor
     :silent => 0.0
   }
 }
@@ -140,12 +141,15 @@ pub fn Measurement.normalize(self, target: Lufs, peak: Peak) -> Normalization {
   }
 
   // Otherwise it's as loud as the ceiling allows.
-  claim if result is :held_by_peak(factor, _) { peak * factor >= 0.89125 }
+  claim if result is :held_by_peak(factor, _) | :under_gate(factor) { peak * factor >= 0.89125 }
 
   // The shortfall is how far under the target the meter reads at that gain.
   claim if result is :held_by_peak(factor, shortfall) {
     @loudness(decibels(factor)) is some(found) and found < target and shortfall == target - found
   }
+
+  // A recording of a rumble can fill the headroom and leave the meter nothing to read.
+  claim if result is :under_gate(factor) { @loudness(decibels(factor)) is none }
 
   // Nothing that could be heard is saved as silence.
   claim if result is :silent { lufs(mean(@powers)) < -160.0 or peak < 1e-12 }
@@ -158,8 +162,11 @@ pub fn Measurement.normalize(self, target: Lufs, peak: Peak) -> Normalization {
   var wanted = amplitude(target - lufs(mean(@powers)))
   loop {
     factor: Factor = if wanted <= most { wanted } else { most }
-    found = @loudness(decibels(factor))
-      else panic("a loop at its target or at the ceiling is above the gate")
+    found = @loudness(decibels(factor)) else {
+      if factor == most { return :under_gate(factor) }
+      panic("a loop at its target is above the gate")
+    }
+
     if (found - target).abs() < 0.001 { return :on_target(factor) }
     if found < target and factor == most { return :held_by_peak(factor, target - found) }
     wanted = factor * amplitude(target - found)

@@ -55,6 +55,7 @@ test "normalizing meets the target, unless the peak is at the ceiling" (
       expect mix.loudness(gain) is some(found) and found.is_near(target - shortfall, 0.001)
       expect (peak * amplitude(gain)).is_near(0.89125, 1e-5)
     }
+    :under_gate(_) => panic("the loudest block is near the peak")
     :silent => panic("the mix has sound in it")
   }
 }

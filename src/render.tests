@@ -1,7 +1,7 @@
 import math { tau }
 import ./fader { Swell, amplitude }
 import ./frame { Frame }
-import ./listener { frames_of, measures_as }
+import ./listener { frames_of, is_under_gate, measures_as }
 import ./mixer { Mixer }
 import ./recording { Recording }
 import ./scene { Bed, Kind, Lufs }
@@ -53,6 +53,7 @@ test "the file is as long and as loud as asked, and the report describes it" (
       expect report.peak == 29_204
       expect heard.loudness(0.0) is some(found) and found.is_near(target - shortfall, tolerance)
     }
+    :under_gate(_) => panic("a bed at the ceiling is above the gate")
     :silent => expect frames <= 2 and report.peak == 0
   }
 
@@ -79,6 +80,10 @@ fn expect_true_report(scene: Scene) {
     :held_by_peak(_, shortfall) => {
       expect report.peak == 29_204 and shortfall > 0.0
       expect measures_as(sound, rate, scene.loudness - shortfall, tolerance)
+    }
+    :under_gate(_) => {
+      expect report.peak == 29_204 and not scene.sounds.is_empty()
+      expect is_under_gate(sound, rate)
     }
     :silent => expect sound.size <= 2 and report.peak == 0
   }
@@ -163,6 +168,7 @@ fn steps_from_mix(scene: Scene) -> F64 {
   var file = List<u8>()
   factor = match render(scene, bytes => file.extend(bytes)).normalization {
     :on_target(used) | :held_by_peak(used, _) => used
+    :under_gate(_) => panic("a bed at the ceiling is above the gate")
     :silent => 0.0
   }
 
@@ -276,5 +282,17 @@ test "each sound has a row after the beds' rows, which stay as they were" {
     "sound     gain -18.00 to -9.00 dB (tone.wav, 1000 times)",
     "sound     gain 3.00 to 3.00 dB (tone.wav, once)",
     "sound     gain -1.50 to -1.50 dB (gull 2.wav, once)",
+  ]
+}
+
+// This rumble is far too low to hear, but it uses up all of the headroom.
+test "a loop that its peak holds under the meter's gate is saved, and reported as short" {
+  bed = Bed { kind: :wind, swell: Swell { low: -80.0, level: -80.0, high: -80.0 }, drift: 1.0 }
+  sounds = [tone(0.5, 16_000, Level { low: 20.0, high: 20.0 }, :at(0))]
+  scene = Scene { format: Format { frames: 16_000, rate: 8000 }, beds: [bed], sounds }
+  expect_true_report(scene)
+  expect render(scene, _ => {}).text().lines()[3..] == [
+    "loudness  at least 47.00 dB short of -23 LUFS, as a master gain above -20.08 dB risks clipping",
+    "peak      -1.00 dBFS (29204 of 32767)",
   ]
 }

@@ -2,7 +2,7 @@
 import unicode
 import ./cue { Cue }
 import ./fader { Fader, share_for }
-import ./loudness { Normalization }
+import ./loudness { Normalization, absolute_gate }
 import ./scene { Bed, Scene }
 import ./wav { Format }
 
@@ -66,14 +66,18 @@ fn Report.loudness_text(self) -> Text {
   claim match @normalization {
     :on_target(_) => result.starts_with("{@scene.loudness} LUFS")
     :held_by_peak(_, shortfall) => result.starts_with("{shortfall.to_fixed(2)} dB short of")
+    :under_gate(_) =>
+      result.starts_with("at least {(@scene.loudness - absolute_gate).to_fixed(2)} dB short of")
     :silent => result.starts_with("silent")
   }
 
   target = @scene.loudness
   gain = loudness.decibels(@normalization.factor()).to_fixed(2)
+  short = "dB short of {target} LUFS, as a master gain above {gain} dB risks clipping"
   match @normalization {
     :on_target(_) => "{target} LUFS, after a master gain of {gain} dB"
-    :held_by_peak(_, shortfall) => "{shortfall.to_fixed(2)} dB short of {target} LUFS, as a master gain above {gain} dB risks clipping"
+    :held_by_peak(_, shortfall) => "{shortfall.to_fixed(2)} {short}"
+    :under_gate(_) => "at least {(target - absolute_gate).to_fixed(2)} {short}"
     :silent => "silent, as the loop is too short to hold any of this sound"
   }
 }

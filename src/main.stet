@@ -2,12 +2,14 @@
 import cli
 import io
 import system
+import ./recording { Recording }
 import ./render { render }
 import ./report { Report }
 import ./scene { Invalid, Scene }
 import ./wav { Format }
+import ./wav_reader { Problem }
 
-// Mixes a scene's rain, wind and surf into a WAV file that loops without a seam.
+// Mixes a scene's rain, wind, surf and recordings into a WAV file that loops without a seam.
 data Options {
   scene: cli.File,  // the scene file to read
   out: cli.File,    // the WAV file to save
@@ -18,6 +20,9 @@ Options is cli.Cli { scene as "SCENE", out as "-o --out FILE", seed as "--seed N
 
 type OutputIsScene {}
 
+// The recording that's named on this line of the scene can't be played.
+type Unusable { line: Int, reason: Text }
+
 // The one save that's checked below is the only way that any file is changed.
 claim never uses files except [files.read, save_loop]
 
@@ -25,13 +30,19 @@ claim never uses files except [files.read, save_loop]
 fn save_loop(options: Options) {
   claim never uses files except [files.read, io.save_with]
   claim before io.save_with(out, _, _) { io.is_same_file(options.scene.path(), out) returned false }
+
+  // Nor is the output any of the recordings that were opened.
+  claim before io.save_with(out, _, _) {
+    every io.open(recording) returned _ { io.is_same_file(recording, out) returned false }
+  }
+
   claim if succeeds { fill_file returned _ and fill_file.calls.size == 1 }
 
   // What's rendered is the scene in the file that was named, with nothing but its seed replaced.
   claim before render(played, _) {
     any io.read_text(path, _) returned text {
       path == options.scene.path()
-        and last scene.parse(text) returned written
+        and last scene.parse(text, _) returned written
         and identical(played, Scene { ..written, seed: options.seed else written.seed })
     }
   }
@@ -40,12 +51,40 @@ fn save_loop(options: Options) {
     last render returned report and io.printed() == report.text().bytes
   }
 
-  var wanted = scene.parse(io.read_text(options.scene.path()))
+  var wanted = scene.parse(io.read_text(options.scene.path()), (name, line) => {
+    load_recording(options, name, line)
+  })
+
   if options.seed is some(seed) { wanted.seed = seed }
   if io.is_same_file(options.scene.path(), options.out.path()) { fail OutputIsScene {} }
 
   // The report is printed before the new file takes the old one's place, as that can't be undone.
   io.save_with(options.out.path(), add => io.write_stdout(fill_file(wanted, add).text()))
+}
+
+fn load_recording(options: Options, name: Str, line: Int) -> Recording {
+  path = locate(options.scene, name)
+  {
+    file = io.open(path)
+    if io.is_same_file(path, options.out.path()) {
+      fail Unusable { line, reason: "--out is `{name}`, which would be overwritten" }
+    }
+
+    wav_reader.read((at, size) => file.read_exact(at, size))
+  } catch failure {
+    match failure {
+      Unusable(unusable) => fail unusable
+      io.Error(error) => fail Unusable { line, reason: "{error}" }
+      Problem(:too_long) => fail Invalid { line, reason: "`{name}` {Problem.too_long.reason}" }
+      Problem(problem) => fail Unusable { line, reason: "`{name}` {problem.reason}" }
+    }
+  }
+}
+
+// A scene may name a recording anywhere, as in `../thunder.wav`. The path is only ever read.
+fn locate(scene_file: cli.File, name: Str) -> Path {
+  folder = scene_file.setting().parent_folder()
+  system.any_path(if name.starts_with("/") { name } else { "{folder}/{name}" })
 }
 
 // Renders the loop into the file that's being saved, and follows its bytes for the proof.
@@ -82,6 +121,7 @@ fn main() -> u8 {
     return match failure {
       Invalid { line: some(line), reason } => complain(1, "line {line}: {reason}")
       Invalid { line: none, reason } => complain(1, reason)
+      Unusable { line, reason } => complain(2, "line {line}: {reason}")
       OutputIsScene(_) => complain(2, "--out is the scene file, which would be overwritten")
       io.Error(error) => complain(2, "{error}")
     }

@@ -70,7 +70,7 @@ test "the report says when the target is out of reach" with scenarios {
 // Runs a scene, and checks its report. The file has to be as long and as loud as that says, and the
 // step over its loop point no larger than the steps on either side.
 fn expect_loop(scene_text: Str, report: [Str], options: Str = "") {
-  wanted = scene.parse(scene_text)
+  wanted = scene.parse(scene_text, (_, _) => panic("these scenes have no sounds"))
   with_tool(() => {
     write_file("a.scene", scene_text)
     expect run_command("a.scene --out a.wav{options}")

@@ -56,8 +56,7 @@ fn bed_row(bed: Bed, format: Format, fader: Fader) -> List<Text> {
 
 fn sound_row(cue: Cue) -> List<Text> {
   (lowest, highest) = cue.gains()
-  count = cue.sound.timing.count()
-  how_often = if count == 1 { "once" } else { "{count} times" }
+  how_often = cue.sound.timing.how_often()
   ["sound", "gain {lowest.to_fixed(2)} to {highest.to_fixed(2)} dB ({cue.sound.name}, {how_often})"]
 }
 

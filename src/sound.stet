@@ -25,6 +25,10 @@ pub fn Timing.count(self) -> Times {
   }
 }
 
+pub fn Timing.how_often(self) -> Text {
+  if @count() == 1 { "once" } else { "{@count()} times" }
+}
+
 // Says whether a loop of this many frames can hold all of the sound's plays.
 pub fn Sound.fits(self, frames: Int) -> Bool {
   if @timing is :at(position) and position >= frames { return false }

@@ -3,7 +3,10 @@ import server/scenarios {
   CommandResult, check_all_or_nothing, check_concurrent, read_file, read_file_bytes, run_command,
   write_file,
 }
+import ./editor { Header }
+import ./frame { Frame }
 import ./listener { frames_of, measures_as }
+import ./mixer { Mixer }
 
 const beds = "wind level -6 swell -12..-3 drift 1s\nwind level -9 swell -9..-9 drift 1s pan 0.5\n"
 const breeze = "length 0.5s\nrate 8000\nseed 7\n{beds}"
@@ -67,10 +70,15 @@ test "the report says when the target is out of reach" with scenarios {
   })
 }
 
+fn without_sounds(scene_text: Str) -> Scene {
+  lines = scene_text.lines().filter(line => not line.starts_with("sound"))
+  scene.parse(lines.join("\n"), (_, _) => panic("there are no sounds left"))
+}
+
 // Runs a scene, and checks its report. The file has to be as long and as loud as that says, and the
 // step over its loop point no larger than the steps on either side.
 fn expect_loop(scene_text: Str, report: [Str], options: Str = "") {
-  wanted = scene.parse(scene_text, (_, _) => panic("these scenes have no sounds"))
+  wanted = without_sounds(scene_text)
   with_tool(() => {
     write_file("a.scene", scene_text)
     expect run_command("a.scene --out a.wav{options}")
@@ -238,4 +246,216 @@ test "whatever fails, the output is the old file or the whole new one" with scen
 
 test "two runs that save to one file leave one of their loops" with scenarios {
   with_tool(() => check_concurrent("in -o old.wav", "in -o old.wav --seed 8"))
+}
+
+// Saves two seconds of surf as sounds/wave.wav before the steps, and checks that they leave it
+// alone.
+fn with_wave(steps: fn()) {
+  wave = "length 2s\nrate 8000\nloudness -20\nseed 2\nsurf level 0 swell 0..0 drift 2s\n"
+  scenarios.run(
+    main,
+    autostart: false,
+    files: [("sounds/wave.scene", wave), ("old.wav", "old")],
+    () => {
+      expect run_command("sounds/wave.scene --out sounds/wave.wav").stdout.lines() == [
+        "loop      16,000 samples at 8000 Hz (2 s), seed 2",
+        "surf      gain 0.00 to 0.00 dB (swell 0..0)",
+        "loudness  -20 LUFS, after a master gain of 0.46 dB",
+        "peak      -6.34 dBFS (15795 of 32767)",
+      ]
+
+      before = read_file_bytes("sounds/wave.wav")
+      steps()
+      expect read_file_bytes("sounds/wave.wav") == before
+    },
+  )
+}
+
+// A play of sounds/wave.wav, in a scene at the same rate.
+data Played { start: Int, level: F64, pan: F64 = 0.0 }
+
+// A slow model of the mix, which adds each play to the beds as one would in an audio editor.
+fn layered(bare: Scene, plays: [Played]) -> List<Frame> {
+  var mixer = Mixer.new(bare)
+  var mix = List.filled_by(bare.format.frames, _ => mixer.next())
+  wave = frames_of(read_file_bytes("sounds/wave.wav") else panic("it has been saved"))
+  for play in plays {
+    pan = Frame { left: (1.0 - play.pan).sqrt(), right: (1.0 + play.pan).sqrt() }
+    gain = (10.0).pow(play.level / 20.0) * 32767.0 / 32768.0
+    for i, frame in wave {
+      fade = F64(min(min(i, wave.size - 1 - i), 16)) / 16.0
+      mix[(play.start + i) % mix.size] += frame * pan * (gain * fade)
+    }
+  }
+
+  mix
+}
+
+// Runs a scene twice, and checks its report. The file has to be this loud, and hold the beds plus
+// these plays at one master gain.
+fn expect_layers(path: Str, scene_text: Str, report: [Str], lufs: F64, plays: [Played]) {
+  write_file(path, scene_text)
+  for out in ["a.wav", "b.wav"] {
+    expect run_command("{path} --out {out}") == CommandResult { stdout: report.join("\n") + "\n" }
+  }
+
+  expect read_file_bytes("a.wav") == read_file_bytes("b.wav")
+  sound = frames_of(read_file_bytes("a.wav") else panic("the run succeeded"))
+  bare = without_sounds(scene_text)
+  expect sound.size == bare.format.frames
+  expect measures_as(sound, bare.format.rate, lufs, 0.15)
+
+  mix = layered(bare, plays)
+  master = (sound.sum(frame => frame.power()) / mix.sum(frame => frame.power())).sqrt()
+  expect report[report.size - 2].contains(" {(20.0 * master.log10()).to_fixed(2)} dB")
+  for i, frame in sound { expect (frame - mix[i] * master).peak() * 32767.0 < 0.65 }
+}
+
+test "a sound plays once, from its time" with scenarios {
+  set_time_limit(120s)
+  scene_text = """
+    length 10s
+    rate 8000
+    seed 3
+    rain level -6 swell -9..-3 drift 5s
+    sound sounds/wave.wav level 3 at 4s
+    """
+  report = [
+    "loop      80,000 samples at 8000 Hz (10 s), seed 3",
+    "rain      gain -8.90 to -3.07 dB (swell -9..-3)",
+    "sound     gain 3.00 to 3.00 dB (sounds/wave.wav, once)",
+    "loudness  -23 LUFS, after a master gain of -2.08 dB",
+    "peak      -4.79 dBFS (18878 of 32767)",
+  ]
+
+  plays = [Played { start: 32_000, level: 3.0 }]
+  with_wave(() => expect_layers("once.scene", scene_text, report, -23.0, plays))
+}
+
+test "a sound from the scene's folder crosses the loop point, and adds to another" with scenarios {
+  set_time_limit(120s)
+  scene_text = """
+    sound "wave.wav" pan -0.5 at 9.0001s level 2  # crosses the loop point
+    length 10s
+    rate 8000
+    seed 37
+    wind level -6 swell -9..-3 drift 5s
+    sound wave.wav level -1.5 at 0s
+    """
+  report = [
+    "loop      80,000 samples at 8000 Hz (10 s), seed 37",
+    "wind      gain -8.94 to -3.34 dB (swell -9..-3)",
+    "sound     gain 2.00 to 2.00 dB (wave.wav, once)",
+    "sound     gain -1.50 to -1.50 dB (wave.wav, once)",
+    "loudness  -23 LUFS, after a master gain of -1.77 dB",
+    "peak      -5.20 dBFS (18009 of 32767)",
+  ]
+
+  plays = [Played { start: 72_000, level: 2.0, pan: -0.5 }, Played { start: 0, level: -1.5 }]
+  with_wave(() => expect_layers("sounds/across.scene", scene_text, report, -23.0, plays))
+}
+
+test "a loud sound's peak holds the loop short of its target" with scenarios {
+  set_time_limit(120s)
+  scene_text = """
+    length 20s
+    rate 8000
+    loudness -18
+    seed 2
+    wind level 0 swell -3..3 drift 5s
+    sound sounds/wave.wav level 12 at 19.5s pan 1
+    """
+  report = [
+    "loop      160,000 samples at 8000 Hz (20 s), seed 2",
+    "wind      gain -2.91 to 2.77 dB (swell -3..3)",
+    "sound     gain 12.00 to 12.00 dB (sounds/wave.wav, once)",
+    "loudness  6.99 dB short of -18 LUFS, as a master gain above -9.50 dB risks clipping",
+    "peak      -1.00 dBFS (29204 of 32767)",
+  ]
+
+  plays = [Played { start: 156_000, level: 12.0, pan: 1.0 }]
+  with_wave(() => expect_layers("loud.scene", scene_text, report, -18.0 - 6.99, plays))
+}
+
+test "plays at another rate may fill the loop, but not overfill it" with scenarios {
+  set_time_limit(120s)
+  rest = """
+    rate 16000
+    seed 2
+    rain level 20 swell 20..20 drift 5s
+    sound sounds/wave.wav level -80 times 5
+    """
+  report = [
+    "loop      160,000 samples at 16000 Hz (10 s), seed 2",
+    "rain      gain 20.00 to 20.00 dB (swell 20..20)",
+    "sound     gain -80.00 to -80.00 dB (sounds/wave.wav, 5 times)",
+    "loudness  -23 LUFS, after a master gain of -24.35 dB",
+    "peak      -8.37 dBFS (12496 of 32767)",
+  ]
+
+  with_wave(() => {
+    // These plays are far under a 16-bit step. test/sounds.py has some that can be heard.
+    expect_layers("full.scene", "length 160000 samples\n{rest}", report, -23.0, [])
+
+    write_file("tight.scene", "length 159999 samples\n{rest}")
+    expect run_command("tight.scene --out tight.wav") == refused(
+      1,
+      "line 5: playing `sounds/wave.wav` 5 times takes 160000 samples, but the loop has only 159999",
+    )
+    expect read_file_bytes("tight.wav") is none
+  })
+}
+
+fn run_with_sound(sound: Str, out: Str = "old.wav") -> CommandResult {
+  write_file("in", "length 10s\nrate 8000\nrain level 0 swell -3..3 drift 5s\nsound {sound}\n")
+  run_command("in --out {out}")
+}
+
+test "a recording can't be the output" with scenarios {
+  with_wave(() => {
+    for out in ["sounds/wave.wav", "sounds/../sounds/wave.wav"] {
+      expect run_with_sound("sounds/wave.wav level 3 at 4s", out)
+        == refused(2, "line 4: --out is `sounds/wave.wav`, which would be overwritten")
+    }
+  })
+}
+
+test "a recording that can't be played is refused by its line, and nothing is saved"
+    with scenarios {
+  with_tool(() => {
+    write_file("gull #2.wav", "This is a note about gulls, and not a recording of any of them.\n")
+    write_file("empty.wav", Header {}.file([]))
+    write_file("cut.wav", Header {}.file([1, 2, 3])[..48])
+    write_file("float.wav", Header { bits: 32, tag: 3 }.file([1, 2, 3]))
+    write_file("long.wav", Header {}.file(List.filled(960_001, 0)))
+    for (name, exit_code, reason) in [
+      (`"gull #2.wav"`, 2, "`gull #2.wav` isn't a WAV file"),
+      ("absent.wav", 2, "\"./absent.wav\": no such file or folder"),
+      ("empty.wav", 2, "`empty.wav` has no samples"),
+      ("cut.wav", 2, "`cut.wav` is cut short"),
+      ("float.wav", 2, "`float.wav` isn't 16- or 24-bit PCM"),
+      ("long.wav", 1, "`long.wav` is over two minutes long"),
+    ] {
+      expect run_with_sound("{name} level -18..-9 times 3")
+        == refused(u8(exit_code), "line 4: {reason}")
+    }
+
+    expect read_file("old.wav") == "old"
+  })
+}
+
+test "whatever fails while a recording is played, the output is the old file or the whole new one"
+    with scenarios {
+  with_tool(() => {
+    header = Header { rate: 11_025, channels: 2, bits: 24 }
+    samples = header.data_chunk(List.filled_by(100, i => 80_000 * i))
+    write_file("tick 1.wav", editor.riff([
+      editor.chunk("bext", "odd"),
+      header.extensible(),
+      samples,
+    ]))
+    write_file("in", "{breeze}sound \"tick 1.wav\" level -9..0 times 3 pan 0.4")
+    expect run_command("in -o a.wav").exit_code == 0
+    check_all_or_nothing("in -o old.wav")
+  })
 }

@@ -4,7 +4,6 @@ import random { Rng }
 import ./cue { Cue }
 import ./frame { Frame }
 import ./scene { Kind, Scene }
-import ./wav { FrameCount }
 
 // The loop is divided into stretches of this many frames, and only the cues that are heard in a
 // stretch are asked for its frames. So a long list of sounds costs little while they're resting.
@@ -46,30 +45,41 @@ pub spec fn with_sounds(beds: Frame, cues: [Frozen<Cue>], position: Int) -> Fram
   }
 }
 
-pub type Overlay {
-  pub readonly cues: List<Frozen<Cue>>,
-  pub readonly frames: FrameCount,
-  stretch: Int,
-  sounding: List<Frozen<Cue>>,
+// Throughout this stretch, the two lists of cues add the same sound to any beds.
+spec fn sound_alike(first: [Frozen<Cue>], second: [Frozen<Cue>], stretch: Int) -> Bool {
+  every position in stretch * stretch_frames..(stretch + 1) * stretch_frames {
+    every beds: Frame {
+      identical(with_sounds(beds, first, position), with_sounds(beds, second, position))
+    }
+  }
 }
-  claim every cue in @cues { cue.frames == @frames }
-  claim 0 <= @stretch * stretch_frames < @frames
-  claim identical(@sounding, sounding_in(@cues, @stretch))
+
+pub type Overlay { pub readonly cues: List<Frozen<Cue>>, stretch: Int, sounding: List<Frozen<Cue>> }
+  claim sound_alike(@sounding, @cues, @stretch)
 
 pub fn Overlay.new(scene: Scene) -> Overlay {
-  claim identical(result.cues, cues_for(scene)) and result.frames == scene.format.frames
+  claim identical(result.cues, cues_for(scene))
 
   cues = cues_for(scene)
-  Overlay { cues, frames: scene.format.frames, stretch: 0, sounding: sounding_in(cues, 0) }
+  Overlay { cues, stretch: 0, sounding: sounding_in(cues, 0) }
 }
 
 fn sounding_in(cues: [Frozen<Cue>], stretch: Int) -> List<Frozen<Cue>> {
-  cues.filter(cue => cue.rest_from(stretch * stretch_frames) < stretch_frames)
+  claim sound_alike(result, cues, stretch)
+
+  var sounding = List<Frozen<Cue>>()
+  for done, cue in cues {
+    invariant sound_alike(sounding, cues[..done], stretch)
+
+    if cue.rest_from(stretch * stretch_frames) < stretch_frames { sounding.push(cue) }
+  }
+
+  sounding
 }
 
 pub fn Overlay.add_to(edit self, beds: Frame, position: Int) -> Frame {
-  require 0 <= position < @frames
-  claim identical(@cues, old @cues) and @frames == old @frames
+  require position >= 0
+  claim identical(@cues, old @cues)
   claim identical(result, with_sounds(beds, @cues, position))
 
   if position / stretch_frames != @stretch {
@@ -78,7 +88,9 @@ pub fn Overlay.add_to(edit self, beds: Frame, position: Int) -> Frame {
   }
 
   var mix = beds
-  for cue in @sounding {
+  for done, cue in @sounding {
+    invariant identical(mix, with_sounds(beds, @sounding[..done], position))
+
     if cue.frame_at(position) is some(heard) { mix += heard }
   }
 

@@ -72,7 +72,6 @@ pub type Playback {
   claim @mixer.obeys(@scene)
   claim @mixer.format == @scene.format and @mixer.position == @count % @scene.format.frames
   claim cues_of(@scene) is some(cues) and identical(cues, @overlay.cues)
-  claim @overlay.frames == @scene.format.frames
   claim every bed in 0..@scene.beds.size {
     @mixer.fader(bed) is some(fader) and is_range_of(fader, @scene, bed, @count)
   }

@@ -55,6 +55,9 @@ fn bed_row(bed: Bed, format: Format, fader: Fader) -> List<Text> {
 }
 
 fn sound_row(cue: Cue) -> List<Text> {
+  claim result.size == 2 and result[0] == "sound"
+  claim result[1].starts_with("gain {cue.gains().0.to_fixed(2)} to {cue.gains().1.to_fixed(2)} dB")
+
   (lowest, highest) = cue.gains()
   how_often = cue.sound.timing.how_often()
   ["sound", "gain {lowest.to_fixed(2)} to {highest.to_fixed(2)} dB ({cue.sound.name}, {how_often})"]

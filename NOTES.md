@@ -51,6 +51,7 @@ None.
   under 4 ms never reaches its full level.
 - A recording is cut short if any of the samples that its header promises are missing. Damage after
   the last sample, as in an editor's tags, doesn't matter.
-- A recording has to be a file, and not a pipe.
+- A recording has to be a file, and not a pipe. Nor can it be the hidden file that an interrupted
+  run left, until that's renamed, since a save would remove it.
 - The scene's text is read to its end before any recording is. Then each sound is checked in turn,
   and the first that's refused decides the exit code.

@@ -1,5 +1,6 @@
 // soundscape SCENE --out FILE [--seed N]
 import cli
+import file_trees
 import io
 import system
 import ./recording { Recording }
@@ -66,8 +67,17 @@ fn load_recording(options: Options, name: Str, line: Int) -> Recording {
   path = locate(options.scene, name)
   {
     file = io.open(path)
+    if file.stat().kind is not :file { fail file.error(:not_file) }
     if io.is_same_file(path, options.out.path()) {
       fail Unusable { line, reason: "--out is `{name}`, which would be overwritten" }
+    }
+
+    // A save removes the hidden file that an interrupted one left, which may be a whole loop.
+    if io.real_path(path).cut_last('/').1 is some(own_name) and file_trees.is_unfinished(own_name) {
+      fail Unusable {
+        line,
+        reason: "`{name}` is an unfinished save, which would be removed, so rename it",
+      }
     }
 
     wav_reader.read((at, size) => file.read_exact(at, size))

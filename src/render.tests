@@ -10,6 +10,7 @@ import ./wav { Format, Rate }
 
 type ShortLoop = Int where 1 <= it <= 10_000
 type FewTimes = Int where 1 <= it <= 10
+type Pitch = F64 where 0.0 <= it <= 4000.0
 type LowLevel = F64 where -80.0 <= it <= -20.0
 
 // Rounding moves a sample by up to half a step, which doesn't average out in a loop of a few
@@ -256,14 +257,16 @@ fn tone(hertz: F64, size: Int, level: Level, timing: Timing) -> Sound {
 
 test "sounds count toward the loudness and the peak" (
   bed: Bed,
+  hertz: Pitch,
   level: Level,
   times: FewTimes,
+  spare: ShortLoop,
   loudness: Lufs,
   seed: u64,
 ) {
   set_time_limit(120s)
-  sounds = [tone(440.0, 900, level, :times(times)), tone(100.0, 3000, level, :at(8000))]
-  format = Format { frames: 10_000, rate: 8000 }
+  sounds = [tone(hertz, 900, level, :times(times)), tone(100.0, 3000, level, :at(8000))]
+  format = Format { frames: 8999 + spare, rate: 8000 }
   expect_true_report(Scene { format, loudness, seed, beds: [bed], sounds })
 }
 

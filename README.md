@@ -2,6 +2,7 @@
 
 Mixes rain, wind and surf into a stereo WAV file that loops without a seam. Each bed is synthesized,
 its gain wanders by noise that repeats exactly over the loop, and the mix is normalized for loudness.
+Your own recordings, such as thunder or gulls, can play over the beds.
 
     stet build
     tmp/main scenes/coast.scene --out coast.wav
@@ -16,7 +17,7 @@ That takes a second or two, and prints:
     peak      -6.99 dBFS (14659 of 32767)
 
 Add `--seed 8` for another take of the same scene. The exit code is 1 for a mistake in the scene,
-and 2 for a wrong option or a file that can't be read or written.
+and 2 for a wrong option, a file that can't be read or written, or a recording that can't be used.
 
 ## Scene files
 
@@ -39,6 +40,7 @@ Lines may be in any order, and `#` starts a comment.
 | `loudness -23` | The target in LUFS (ITU-R BS.1770), from -60 to 0. The default is -23. If it would take the peak above -1 dBFS, the loop is quieter, and the report says by how much. |
 | `seed 7` | A whole number that picks the noise. The default is 0. |
 | `rain`, `wind` or `surf` | A bed. A scene has one or more, and may repeat a kind. |
+| `sound thunder.wav` | A recording to play over the beds, as below. A scene may have any number. |
 
 | In a bed | Meaning |
 |-|-|
@@ -60,6 +62,44 @@ Wind's change of pitch and rain's change of drops shrink by the same share, and 
 they are. That holds for a bed whose minimum equals its maximum too, though its row has no remark.
 Each bed is judged by its own drift, and one that's exactly as long as the loop isn't narrowed.
 
+### Sounds
+
+    sound thunder.wav level -3 at 52.5s
+    sound "gull 2.wav" level -18..-9 times 5 pan 0.4
+
+After the name come a `level`, either `at` or `times`, and an optional `pan`, in any order. A
+relative name starts from the scene file's folder, and double quotes let it hold spaces or `#`.
+
+| In a sound | Meaning |
+|-|-|
+| `level -3` or `level -18..-9` | The gain on the recording in dB, from -80 to 20, before the pan and the master gain. With a range, the seed picks a steady gain in it for each play. |
+| `at 52.5s` | Plays it once from that time, rounded down to a whole sample. The time is from 0 to just under the loop's length. |
+| `times 5` | The seed scatters that many plays, from 1 to 1000, unevenly where there's room. They never overlap one another, and from one start to the next is between half and twice the average, counting round the loop point. |
+| `pan 0.4` | As for a bed. |
+
+**A bed at level 0 is about -19 LUFS** before the master gain, give or take 2 dB. So a recording
+that measures -19 LUFS in stereo is as loud at level 0 as such a bed, and one that measures -13 LUFS
+needs level -6.
+
+A play that runs past the loop's end goes on at its start. Different lines may overlap, and add up.
+Sounds count toward the loudness and the peak, and change nothing in the beds but the master gain.
+Adding or removing a sound doesn't move the plays of other recordings, or change their gains. Each
+line has a row after the beds' rows, with its plays' lowest and highest gain:
+
+    sound     gain -16.20 to -9.75 dB (gull 2.wav, 5 times)
+
+A recording is a WAV file of 16- or 24-bit PCM, mono or stereo, at 8000 to 384000 Hz. It may have
+extra chunks or the extensible header. Mono plays in both channels, and the first and last 2 ms fade
+linearly. At the scene's rate it isn't filtered. At another, it keeps its pitch and its duration,
+rounded up to a whole sample. Tones under 0.4 of the lower rate keep their level within 0.1 dB, and
+any false tone is at least 60 dB down.
+
+These refusals name the scene's line, print no report and save nothing:
+- **Exit code 1:** a mistake in the line, a recording over two minutes long, or one line's plays
+  together being longer than the loop.
+- **Exit code 2:** a recording that's unreadable, has no samples, is cut short or is in another
+  format, or one that `--out` names, by whatever name.
+
 ## Limits
 
 - **The first frame isn't stored twice.** The file ends on the frame before it, so play it with no
@@ -71,8 +111,13 @@ Each bed is judged by its own drift, and one that's exactly as long as the loop 
   2 seconds.
 - **The number of swells in a short loop is left to chance.** A minute of `drift 10s` usually has 4
   to 9, and about one seed in 40 gives 3 or fewer.
-- **A scene and a seed give the same file within one version.** Between versions, the sound changes
-  only where a requested change or the mending of a fault calls for it.
+- **A loop that's held under -70 LUFS has no loudness to measure.** That takes a recording whose
+  peak is a rumble far too low to hear. The loop is saved, and the report says how far short it is
+  *at least*.
+- **Recordings are held in memory,** each name once: 46 MB for two minutes at 48000 Hz. Converting
+  two minutes from 44100 Hz takes about 2 seconds, and to or from 384000 Hz about 15.
+- **A scene, its recordings and a seed give the same file within one version.** Between versions,
+  the sound changes only where a requested change or the mending of a fault calls for it.
 - **An interrupted run may leave a hidden file** beside the output, which can be as large as the
   loop. The next save to that name removes it.
 - **A run that fails leaves your files as they were, with one exception.** If the disk fails once the
@@ -87,9 +132,22 @@ Proved:
   holds, and it becomes exactly that many frames. The bytes that are made for the file are a header
   and exactly that many frames, and the header gives the same count and rate.
 - **The scene that's played** is the one that was read, with only its seed replaced by `--seed`. Each
-  bed has its own kind, swell and pan. Each frame that's converted for the file is the mixer's frame
-  for that position, times one master gain, so nothing fades or lags on the way. How the mixer makes
-  its sounds from the seed and adds them up, and how fast a bed drifts, are only tested.
+  bed has its own kind, swell and pan. Each frame that's converted for the file is the beds' frame
+  for that position plus every sound's, times one master gain, so nothing fades or lags on the way.
+  How the mixer makes the beds from the seed and adds them up, and how fast a bed drifts, are only
+  tested.
+- **Whole sounds.** Each sound plays exactly as often as its line asks, or once from the sample that
+  its time falls in. Every frame of every play is in the mix in its place, even across the loop
+  point, and the sound adds nothing anywhere else. One line's plays never overlap, and from one start
+  to the next is between half and twice the average. That they're uneven, that one recording's
+  plays don't depend on another's, and that sounds leave the beds as they were, are only tested.
+- **A play's gain** in dB is steady and within its sound's level. The sound's row in the report has a
+  range that's inside that level and takes in every play's gain. Turning decibels into a factor, the
+  pan's factors, the rest of the row, and that its range is no wider than the plays', are only tested.
+- **A recording's length.** None over two minutes is accepted. Converting one to the scene's rate
+  keeps its duration, rounded up to a whole sample, and changes nothing if it's at that rate already.
+  Reading its samples, the conversion's accuracy, the fades, and that each line gets its own
+  recording, are only tested.
 - **Gain.** Each bed's gain in dB stays between the minimum and maximum of its swell. Its row in the
   printed report has its kind, and a range that's inside its swell and takes in its gain at every
   frame. That the range is no wider than the loop's, turning decibels into a factor, multiplying the
@@ -103,16 +161,18 @@ Proved:
   report prints is only tested.
 - **Falling short.** The report only says that the target was met if the program's meter reads
   within 0.001 dB of it, at the master gain that the file is saved with. Otherwise it gives how far
-  under the target the meter reads at that gain, or else the mix is far too quiet to hear and is
-  reported as silent. That the meter measures the loop rightly, that a loop that falls short reaches
-  all the way to -1 dBFS, and that the search for the gain ends, are only tested.
+  under the target the meter reads at that gain, or says "at least" if the meter reads nothing there,
+  or else the mix is far too quiet to hear and is reported as silent. That the meter measures the
+  loop rightly, that a loop that falls short reaches all the way to -1 dBFS, and that the search for
+  the gain ends, are only tested.
 - **16 bits.** A sample is rounded to the nearest step, stops at ±32767, never takes the opposite
   sign, and becomes two bytes that read back as that number. That no sample is NaN is checked at run
   time.
 - **Repeatability.** The compiler checks that rendering uses no clock, file or outside randomness,
-  so it depends on the scene and seed alone.
+  so it depends on the scene, its recordings and the seed alone.
 - **Your files.** Saving the output is the only way that the program changes a file, and it's only
-  saved after a check has found that it isn't the scene file.
+  saved after a check has found that it isn't the scene file or any recording that was opened. That
+  a recording isn't a hidden file that the save would remove is only tested.
 
 Only tested:
 - **Both ends.** The proofs don't cover turning the scene's text into its settings, or that the
@@ -130,7 +190,10 @@ Only tested:
   by up to about 0.5 dB.
 - **The same sound as before.** test/coast.py and test/unchanged.sh hold digests of three scenes'
   files, in which no drift is longer than the loop.
+- **Sounds in the file.** Saved files are compared, sample by sample, with the beds plus each play.
+  test/sounds.py finds scattered plays of a converted recording in the file, and measures them.
 - A save that fails or is killed leaves the old file or the whole new one. A report that can't be
   printed leaves the old one.
 
-slow/longest.sh renders the longest loop that a WAV file holds.
+slow/longest.sh renders the longest loop that a WAV file holds, and slow/recordings.sh plays the
+largest recordings and thousands of sounds.

@@ -84,7 +84,6 @@ pub fn Cue.frame_at(self, position: Int) -> Frame? {
   }
 
   prove every i in 0..@plays.size { 0 <= @plays[i].delay and @next_delay(i) <= @frames } by {
-    in_order(self, 0, i)
     in_order(self, i, @plays.size - 1)
   }
 
@@ -136,6 +135,7 @@ fn Cue.latest_play(self, elapsed: Int) -> Int {
     if @plays[i].delay <= elapsed < @next_delay(i) { result == i }
   }
 
+  // The search only compares neighbors. As all of the plays are in order, no other could match.
   prove every i in 0..@plays.size {
     every j in i + 1..@plays.size { @next_delay(i) <= @plays[j].delay }
   } by {

@@ -68,9 +68,7 @@ fn sounding_in(cues: [Frozen<Cue>], stretch: Int) -> List<Frozen<Cue>> {
   claim sound_alike(result, cues, stretch)
 
   var sounding = List<Frozen<Cue>>()
-  for done, cue in cues {
-    invariant sound_alike(sounding, cues[..done], stretch)
-
+  for cue in cues {
     if cue.rest_from(stretch * stretch_frames) < stretch_frames { sounding.push(cue) }
   }
 

@@ -108,7 +108,8 @@ These refusals name the scene's line, print no report and save nothing:
   at 8000 Hz can reach +0.3 dBFS there, and clip in a player.
 - **Loudness is that of the loop as it repeats,** for a minute or more. A meter that reads the coast
   scene just once differs by up to 0.1 dB, but by 0.3 dB if it's cut to 10 seconds, and by 1.3 dB at
-  2 seconds.
+  2 seconds. If one brief sound carries nearly all of the loudness, a reading also depends on where
+  the meter's 400 ms blocks fall, so two meters may differ by about 0.6 dB.
 - **The number of swells in a short loop is left to chance.** A minute of `drift 10s` usually has 4
   to 9, and about one seed in 40 gives 3 or fewer.
 - **A loop that's held under -70 LUFS has no loudness to measure.** That takes a recording whose
@@ -146,8 +147,8 @@ Proved:
   pan's factors, the rest of the row, and that its range is no wider than the plays', are only tested.
 - **A recording's length.** None over two minutes is accepted. Converting one to the scene's rate
   keeps its duration, rounded up to a whole sample, and changes nothing if it's at that rate already.
-  Reading its samples, the conversion's accuracy, the fades, and that each line gets its own
-  recording, are only tested.
+  Reading its samples, the conversion's accuracy, the fades, and that each line's sound gets its own
+  recording and settings, are only tested.
 - **Gain.** Each bed's gain in dB stays between the minimum and maximum of its swell. Its row in the
   printed report has its kind, and a range that's inside its swell and takes in its gain at every
   frame. That the range is no wider than the loop's, turning decibels into a factor, multiplying the

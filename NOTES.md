@@ -1,7 +1,10 @@
 # Notes
 
 ## Open questions about the spec
-None.
+- Is a file over 4 GB wanted? `--passes` is to take any count from 1 up, but also to save one
+  ordinary WAV file, which holds only 1,073,741,814 samples (6 hours 12 minutes at 48000 Hz). A count
+  that goes past that is refused as a wrong option, and the message gives the most that fit. A longer
+  file would need another format, such as RF64.
 
 ## Rules that must always hold
 1. My loop holds exactly the number of samples that I asked for.
@@ -22,6 +25,7 @@ None.
 10. Every pass has each sound whole, exactly as often as I asked, even across the loop point.
 11. Each play's gain is within the level that I gave it.
 12. No run changes my recordings.
+13. Every pass in the file is the same loop, sample for sample, with nothing between one and the next.
 
 ## Other rules that a user would notice
 - A bed's gain is its own fader, before its pan and the master gain that normalizes the mix. So
@@ -55,3 +59,5 @@ None.
   run left, until that's renamed, since a save would remove it.
 - The scene's text is read to its end before any recording is. Then each sound is checked in turn,
   and the first that's refused decides the exit code.
+- Whether the passes fit in a WAV file is checked after the scene and its recordings are read, so a
+  mistake in those is reported first.

@@ -40,3 +40,10 @@ pub fn Header.data_chunk(self, samples: [Int]) -> List<u8> {
 }
 
 pub fn Header.file(self, samples: [Int]) -> List<u8> { riff([@plain(), @data_chunk(samples)]) }
+
+// Pastes a saved loop end to end.
+pub fn pasted(loop_file: [u8], times: Int) -> List<u8> {
+  var samples = List<u8>()
+  for _ in 0..times { samples.extend(loop_file[44..]) }
+  riff([chunk("fmt ", loop_file[20..36]), chunk("data", samples)])
+}

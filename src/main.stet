@@ -40,7 +40,7 @@ fn save_loop(options: Options) {
   claim if succeeds { fill_file returned _ and fill_file.calls.size == 1 }
 
   // What's rendered is the scene in the file that was named, with nothing but its seed replaced.
-  claim before render(played, _) {
+  claim before render(played, _, _) {
     any io.read_text(path, _) returned text {
       path == options.scene.path()
         and last scene.parse(text, _) returned written

@@ -1,23 +1,30 @@
-// Turns a scene into a normalized WAV file. It plays the loop twice, once to measure it and once
-// to write it, so that hours of sound never have to be held in memory.
+// Turns a scene into a normalized WAV file. It plays the loop once to measure it, and again to
+// write it, so that hours of sound never have to be held in memory.
 import ./loudness { Measurement }
 import ./overlay { are_cues_of }
 import ./playback { Playback, cues_of, is_range_of, keeps_its_share, mix_at, stays_within }
+import ./repeater { Repeater }
 import ./report { Report }
 import ./scene { Scene }
-import ./wav
+import ./wav { Passes }
 
-// Passes the file to `add` a piece at a time. With no ports, it depends on nothing but the scene.
-pub fn render<E>(scene: Scene, add: fn([u8]) fails E) -> Report fails E uses nothing {
-  claim before wav.write(format, _, _) { format == scene.format }
+// Gives the file to `add` a piece at a time. With no ports, it depends on nothing but the scene and
+// the number of passes.
+pub fn render<E>(scene: Scene, passes: Passes = 1, add: fn([u8]) fails E) -> Report fails E
+    uses nothing {
+  proved require passes <= scene.format.max_passes()
+  claim before wav.write(format, _, _) {
+    format.frames == passes * scene.format.frames and format.rate == scene.format.rate
+  }
+
   claim if succeeds { wav.write returned _ and wav.write.calls.size == 1 }
 
-  // Each frame of the file is the scene's own at that position, times one master gain. So nothing
-  // fades, lags or is skipped between the mixer and the file.
+  // Each frame of the file is the scene's own at that position in the first pass, times one master
+  // gain. So every pass is the same, and nothing fades, lags or is skipped on the way to the file.
   claim Measurement.normalize.calls.size <= 1
   claim before wav.frame_bytes(frame) {
     last Measurement.normalize returned master
-      and mix_at(scene, wav.frame_bytes.calls.size) is some(mix)
+      and mix_at(scene, wav.frame_bytes.calls.size % scene.format.frames) is some(mix)
       and identical(frame, mix * master.factor())
   }
 
@@ -63,16 +70,17 @@ pub fn render<E>(scene: Scene, add: fn([u8]) fails E) -> Report fails E uses not
 
   prove stays_within(trial.peak, scene, scene.format.frames)
 
-  var playing = Playback.new(scene)
-  wav.write(scene.format, position => {
-    invariant identical(playing.scene, scene) and playing.count == position
+  var repeater = Repeater.new(scene)
+  wav.write(scene.format.repeated(passes), position => {
+    invariant identical(repeater.playing.scene, scene) and repeater.count == position
 
-    mix = playing.next()
+    mix = repeater.next()
     prove mix.left.abs() <= trial.peak and mix.right.abs() <= trial.peak
     prove (mix.left * factor).abs() <= 0.89126 and (mix.right * factor).abs() <= 0.89126
     mix * factor
   }, add)
 
+  playing = repeater.playing
   Report {
     scene,
     faders: playing.faders(),

@@ -1,4 +1,5 @@
 import math { tau }
+import ./editor { pasted }
 import ./fader { Swell, amplitude }
 import ./frame { Frame }
 import ./listener { frames_of, is_under_gate, measures_as }
@@ -268,6 +269,29 @@ test "sounds count toward the loudness and the peak" (
   sounds = [tone(hertz, 900, level, :times(times)), tone(100.0, 3000, level, :at(8000))]
   format = Format { frames: 8999 + spare, rate: 8000 }
   expect_true_report(Scene { format, loudness, seed, beds: [bed], sounds })
+}
+
+// One sound crosses the loop point, and the other has its own time and gain for each play.
+test "a file of several passes is the file of one, pasted end to end" (
+  bed: Bed,
+  level: Level,
+  frames: ShortLoop,
+  passes: FewTimes,
+  loudness: Lufs,
+  seed: u64,
+) {
+  set_time_limit(120s)
+  sounds = [
+    tone(100.0, frames.ceil_div(2), level, :at(frames - 1)),
+    tone(440.0, max(frames / 5, 1), level, :times(min(frames, 3))),
+  ]
+
+  scene = Scene { format: Format { frames, rate: 8000 }, loudness, seed, beds: [bed], sounds }
+  var single = List<u8>(), several = List<u8>()
+  single_report = render(scene, bytes => single.extend(bytes))
+  report = render(scene, passes, bytes => several.extend(bytes))
+  expect several == pasted(single, passes)
+  expect report.text() == single_report.text()
 }
 
 test "each sound has a row after the beds' rows, which stay as they were" {

@@ -11,11 +11,27 @@ pub const max_rate = 384_000
 
 pub type FrameCount = Int where 1 <= it <= max_frames
 pub type Rate = Int where min_rate <= it <= max_rate
+pub type Passes = Int where it >= 1
 
 // How many frames a sound has, and how many of them are played each second.
 pub data Format { frames: FrameCount, rate: Rate }
 
 pub fn Format.seconds(self) -> F64 { F64(@frames) / F64(@rate) }
+
+// The most times that a sound fits in one file, back to back.
+pub fn Format.max_passes(self) -> Passes {
+  // The header's 32 bits can give the size of that many, and not of one more.
+  claim 36 + 4 * @frames * result <= 0xffff_ffff
+  claim 36 + 4 * @frames * (result + 1) > 0xffff_ffff
+
+  max_frames / @frames
+}
+
+pub fn Format.repeated(self, passes: Passes) -> Format {
+  require passes <= @max_passes()
+
+  Format { frames: @frames * passes, rate: @rate }
+}
 
 // Rounds a sample to 16 bits. One that's beyond full scale stops there.
 pub fn to_pcm(sample: F64) -> i16 {

@@ -28,3 +28,8 @@ test "a small file, byte for byte" {
 }
 
 expect header(Format { frames: max_frames, rate: max_rate }).le32(4) == 0xffff_fffc
+
+expect Format { frames: 1, rate: 8000 }.max_passes() == 1_073_741_814
+expect Format { frames: 2_880_000, rate: 48_000 }.max_passes() == 372
+expect Format { frames: 536_870_907, rate: 8000 }.max_passes() == 2
+expect Format { frames: 536_870_908, rate: 8000 }.max_passes() == 1

@@ -1,4 +1,4 @@
-// soundscape SCENE --out FILE [--seed N]
+// soundscape SCENE --out FILE [--seed N] [--passes N]
 import cli
 import file_trees
 import io
@@ -7,19 +7,23 @@ import ./recording { Recording }
 import ./render { render }
 import ./report { Report }
 import ./scene { Invalid, Scene }
-import ./wav { Format }
+import ./wav { Format, Passes }
 import ./wav_reader { Problem }
 
 // Mixes a scene's rain, wind, surf and recordings into a WAV file that loops without a seam.
 data Options {
-  scene: cli.File,  // the scene file to read
-  out: cli.File,    // the WAV file to save
-  seed: u64?,       // use this seed in place of the scene's
+  scene: cli.File,     // the scene file to read
+  out: cli.File,       // the WAV file to save
+  seed: u64?,          // use this seed in place of the scene's
+  passes: Passes = 1,  // save the loop N times, back to back
 }
 
-Options is cli.Cli { scene as "SCENE", out as "-o --out FILE", seed as "--seed N" }
+Options is cli.Cli {
+  scene as "SCENE", out as "-o --out FILE", seed as "--seed N", passes as "--passes N"
+}
 
 type OutputIsScene {}
+type TooManyPasses { most: Int }
 
 // The recording that's named on this line of the scene can't be played.
 type Unusable { line: Int, reason: Text }
@@ -48,6 +52,13 @@ fn save_loop(options: Options) {
     }
   }
 
+  // It has the passes that were asked for, which are only refused if a WAV file can't hold them.
+  claim before fill_file(_, passes, _) { passes == options.passes }
+  claim if fails TooManyPasses(_) {
+    last scene.parse returned written
+      and 36 + 4 * written.format.frames * options.passes > 0xffff_ffff
+  }
+
   claim if succeeds {
     last render returned report and io.printed() == report.text().bytes
   }
@@ -59,8 +70,14 @@ fn save_loop(options: Options) {
   if options.seed is some(seed) { wanted.seed = seed }
   if io.is_same_file(options.scene.path(), options.out.path()) { fail OutputIsScene {} }
 
+  most = wanted.format.max_passes()
+  if options.passes > most { fail TooManyPasses { most } }
+
   // The report is printed before the new file takes the old one's place, as that can't be undone.
-  io.save_with(options.out.path(), add => io.write_stdout(fill_file(wanted, add).text()))
+  io.save_with(
+    options.out.path(),
+    add => io.write_stdout(fill_file(wanted, options.passes, add).text()),
+  )
 }
 
 fn load_recording(options: Options, name: Str, line: Int) -> Recording {
@@ -98,14 +115,16 @@ fn locate(scene_file: cli.File, name: Str) -> Path {
 }
 
 // Renders the loop into the file that's being saved, and follows its bytes for the proof.
-fn fill_file(wanted: Scene, add: fn([u8]) fails io.Error) -> Report {
+fn fill_file(wanted: Scene, passes: Passes, add: fn([u8]) fails io.Error) -> Report {
+  proved require passes <= wanted.format.max_passes()
+
   var file: ProofOnly<List<u8>> = proof_only([])
-  report = render(wanted, bytes => {
+  report = render(wanted, passes, bytes => {
     add(bytes)
     file = extended(file, bytes)
   })
 
-  holds_whole_loop(file, wanted.format)
+  holds_whole_loop(file, wanted.format, passes)
   report
 }
 
@@ -114,11 +133,11 @@ fn extended(file: ProofOnly<List<u8>>, bytes: [u8]) -> ProofOnly<List<u8>> {
 }
 
 // The file is a 44-byte header and exactly the frames that were asked for, and the header says so.
-fn holds_whole_loop(file: ProofOnly<List<u8>>, format: Format) {
-  proved require file.size == 44 + 4 * format.frames
+fn holds_whole_loop(file: ProofOnly<List<u8>>, format: Format, passes: Passes) {
+  proved require file.size == 44 + 4 * format.frames * passes
   proved require little_endian(file[4..8]) == file.size - 8
   proved require little_endian(file[24..28]) == format.rate
-  proved require little_endian(file[40..44]) == 4 * format.frames
+  proved require little_endian(file[40..44]) == 4 * format.frames * passes
 }
 
 fn complain(exit_code: u8, message: Str) -> u8 {
@@ -133,6 +152,10 @@ fn main() -> u8 {
       Invalid { line: none, reason } => complain(1, reason)
       Unusable { line, reason } => complain(2, "line {line}: {reason}")
       OutputIsScene(_) => complain(2, "--out is the scene file, which would be overwritten")
+      TooManyPasses { most } => complain(
+        2,
+        "--passes can be at most {most} for this loop, as a WAV file holds up to {wav.max_frames} samples",
+      )
       io.Error(error) => complain(2, "{error}")
     }
   }

@@ -3,7 +3,7 @@ import server/scenarios {
   CommandResult, check_all_or_nothing, check_concurrent, read_file, read_file_bytes, run_command,
   write_file,
 }
-import ./editor { Header }
+import ./editor { Header, pasted }
 import ./frame { Frame }
 import ./listener { frames_of, measures_as }
 import ./mixer { Mixer }
@@ -458,4 +458,130 @@ test "whatever fails while a recording is played, the output is the old file or 
     expect run_command("in -o a.wav").exit_code == 0
     check_all_or_nothing("in -o old.wav")
   })
+}
+
+// Runs a command with and without --passes, and checks the report. The file has to be the single
+// loop pasted end to end, and the single loop's report has to lack only the `file` row.
+fn expect_passes(command: Str, out: Str, passes: Int, report: [Str]) {
+  rows_of_one = report.filter(row => not row.starts_with("file "))
+  expect run_command("{command} --out single.wav")
+    == CommandResult { stdout: rows_of_one.join("\n") + "\n" }
+  expect run_command("{command} --out {out} --passes {passes}")
+    == CommandResult { stdout: report.join("\n") + "\n" }
+
+  single = read_file_bytes("single.wav") else panic("the run succeeded")
+  expect read_file_bytes(out) == pasted(single, passes)
+  if passes == 1 { expect read_file_bytes(out) == single }
+}
+
+const wave_scene = "length 2s\nrate 8000\nloudness -20\nseed 2\nsurf level 0 swell -6..0 drift 2s\n"
+
+test "three passes are saved back to back, as a file that another scene can play" with scenarios {
+  with_tool(() => {
+    write_file("wave.scene", wave_scene)
+    expect_passes("wave.scene", "waves.wav", 3, [
+      "loop      16,000 samples at 8000 Hz (2 s), seed 2",
+      "file      48,000 samples in 3 passes (6 s)",
+      "surf      gain -5.63 to 0.00 dB (swell -6..0)",
+      "loudness  -20 LUFS, after a master gain of 0.38 dB",
+      "peak      -6.42 dBFS (15650 of 32767)",
+    ])
+
+    bay = """
+      length 48000 samples
+      rate 8000
+      seed 5
+      wind level -12 swell -15..-9 drift 3s
+      sound waves.wav level 0 at 1.25s
+      """
+    write_file("bay.scene", bay)
+    expect_passes("bay.scene", "bay.wav", 1, [
+      "loop      48,000 samples at 8000 Hz (6 s), seed 5",
+      "wind      gain -14.88 to -9.14 dB (swell -15..-9)",
+      "sound     gain 0.00 to 0.00 dB (waves.wav, once)",
+      "loudness  -23 LUFS, after a master gain of -2.92 dB",
+      "peak      -9.07 dBFS (11535 of 32767)",
+    ])
+  })
+}
+
+test "one pass has no row for the file, and sixty each have every sound, by --seed" with scenarios {
+  set_time_limit(120s)
+  with_tool(() => {
+    write_file("wave.scene", wave_scene)
+    expect_passes("wave.scene", "wave.wav", 1, [
+      "loop      16,000 samples at 8000 Hz (2 s), seed 2",
+      "surf      gain -5.63 to 0.00 dB (swell -6..0)",
+      "loudness  -20 LUFS, after a master gain of 0.38 dB",
+      "peak      -6.42 dBFS (15650 of 32767)",
+    ])
+
+    storm = """
+      length 12.5s
+      rate 8000
+      loudness -16
+      seed 1
+      rain level -6 swell -9..-3 drift 50s
+      sound wave.wav level 6 at 11.5s pan -0.5
+      sound wave.wav level -12..-3 times 3
+      """
+    write_file("storm.scene", storm)
+    expect_passes("storm.scene --seed 9", "storm.wav", 60, [
+      "loop      100,000 samples at 8000 Hz (12.5 s), seed 9",
+      "file      6,000,000 samples in 60 passes (750 s)",
+      "rain      gain -6.69 to -5.30 dB (swell -9..-3, narrowed as its drift is longer than the loop)",
+      "sound     gain 6.00 to 6.00 dB (wave.wav, once)",
+      "sound     gain -7.75 to -3.06 dB (wave.wav, 3 times)",
+      "loudness  5.50 dB short of -16 LUFS, as a master gain above -1.87 dB risks clipping",
+      "peak      -1.00 dBFS (29204 of 32767)",
+    ])
+  })
+}
+
+test "the file's row has commas, and its seconds are rounded only once" with scenarios {
+  set_time_limit(120s)
+  with_tool(() => {
+    write_file("hum.scene", "length 1001 samples\nrate 44100\nwind level 0 swell 0..0 drift 1s\n")
+    expect_passes("hum.scene", "hum.wav", 1200, [
+      "loop      1,001 samples at 44100 Hz (0.022698 s), seed 0",
+      "file      1,201,200 samples in 1,200 passes (27.238095 s)",
+      "wind      gain 0.00 to 0.00 dB (swell 0..0)",
+      "loudness  -23 LUFS, after a master gain of -1.06 dB",
+      "peak      -14.57 dBFS (6125 of 32767)",
+    ])
+  })
+}
+
+test "a count of passes that isn't a whole number from 1 up is refused" with scenarios {
+  with_tool(() => {
+    write_file("wave.scene", wave_scene)
+    for count in ["0", "2.5", "-1", "many", "1,000", "", "99999999999999999999"] {
+      outcome = run_command("wave.scene --out none.wav --passes {count}")
+      expect outcome.exit_code == 2 and outcome.stdout == "" and outcome.stderr.contains("--passes")
+      expect read_file_bytes("none.wav") is none
+    }
+  })
+}
+
+test "more passes than a WAV file holds are refused" with scenarios {
+  with_tool(() => {
+    for count in [268_436, 1 << 32, Int.max_value()] {
+      expect run_command("in --out old.wav --passes {count}") == refused(
+        2,
+        "--passes can be at most 268435 for this loop, as a WAV file holds up to 1073741814 samples",
+      )
+    }
+
+    expect read_file("old.wav") == "old"
+  })
+}
+
+test "--help describes --passes" with scenarios {
+  with_tool(
+    () => expect run_command("--help").stdout.contains("--passes N      save the loop N times")
+  )
+}
+
+test "whatever fails, the output is the old file or has every pass" with scenarios {
+  with_tool(() => check_all_or_nothing("in -o old.wav --passes 5"))
 }

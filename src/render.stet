@@ -35,7 +35,9 @@ pub fn render<E>(scene: Scene, passes: Passes = 1, add: fn([u8]) fails E) -> Rep
 
   // The report is of this scene, and has each bed's range over the whole loop.
   claim if succeeds {
-    identical(result.scene, scene) and result.faders.size == scene.beds.size
+    identical(result.scene, scene)
+      and result.passes == passes
+      and result.faders.size == scene.beds.size
   }
 
   claim if succeeds {
@@ -83,6 +85,7 @@ pub fn render<E>(scene: Scene, passes: Passes = 1, add: fn([u8]) fails E) -> Rep
   playing = repeater.playing
   Report {
     scene,
+    passes,
     faders: playing.faders(),
     cues: playing.cues(),
     normalization,

@@ -291,7 +291,8 @@ test "a file of several passes is the file of one, pasted end to end" (
   single_report = render(scene, bytes => single.extend(bytes))
   report = render(scene, passes, bytes => several.extend(bytes))
   expect several == pasted(single, passes)
-  expect report.text() == single_report.text()
+  expect report.text().lines().filter(row => not row.starts_with("file "))
+    == single_report.text().lines()
 }
 
 test "each sound has a row after the beds' rows, which stay as they were" {

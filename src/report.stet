@@ -4,12 +4,13 @@ import ./cue { Cue }
 import ./fader { Fader, share_for }
 import ./loudness { Normalization, absolute_gate }
 import ./scene { Bed, Scene }
-import ./wav { Format }
+import ./wav { Format, Passes }
 
 // `faders` has one for each of the scene's beds, and `cues` one for each of its sounds. `peak` is
 // the file's highest sample.
 pub data Report {
   scene: Scene,
+  passes: Passes,
   faders: List<Fader>,
   cues: List<Frozen<Cue>>,
   normalization: Normalization,
@@ -19,21 +20,26 @@ pub data Report {
 pub fn Report.text(self) -> Text { unicode.format_table(@rows(), []) }
 
 fn Report.rows(self) -> List<List<Text>> {
-  // After the loop's own row, each bed has one and then each sound, in the scene's order.
-  claim result.size == @faders.size + @cues.size + 3
+  // The loop has a row, and so does a file of several passes. Then each bed has one and then each
+  // sound, in the scene's order.
+  spec first = if @passes > 1 { 2 } else { 1 }
+  claim result.size == first + @faders.size + @cues.size + 2
   claim every bed, fader in @faders {
-    @scene.beds.get(bed) is some(own) and result[1 + bed] == bed_row(own, @scene.format, fader)
+    @scene.beds.get(bed) is some(own) and result[first + bed] == bed_row(own, @scene.format, fader)
   }
 
-  claim every index, cue in @cues { result[1 + @faders.size + index] == sound_row(cue.value) }
-  claim result[1 + @faders.size + @cues.size] == ["loudness", @loudness_text()]
+  claim every index, cue in @cues { result[first + @faders.size + index] == sound_row(cue.value) }
+  claim result[first + @faders.size + @cues.size] == ["loudness", @loudness_text()]
 
   format = @scene.format
-  seconds = format.seconds().round_to(6)
-  samples = format.frames.with_noun("sample", "samples")
   var rows: List<List<Text>> = [
-    ["loop", "{samples} at {format.rate} Hz ({seconds.without_exponent()} s), seed {@scene.seed}"],
+    [
+      "loop",
+      "{samples_text(format)} at {format.rate} Hz ({seconds_text(format)}), seed {@scene.seed}",
+    ],
   ]
+
+  if @passes > 1 { rows.push(file_row(format, @passes)) }
 
   for index, fader in @faders { rows.push(bed_row(@scene.beds[index], format, fader)) }
   for cue in @cues { rows.push(sound_row(cue.value)) }
@@ -42,6 +48,15 @@ fn Report.rows(self) -> List<List<Text>> {
   rows.push(["peak", @peak_text()])
   rows
 }
+
+fn file_row(format: Format, passes: Passes) -> List<Text> {
+  whole = format.repeated(passes)
+  ["file", "{samples_text(whole)} in {passes.with_commas()} passes ({seconds_text(whole)})"]
+}
+
+fn samples_text(format: Format) -> Text { format.frames.with_noun("sample", "samples") }
+
+fn seconds_text(format: Format) -> Text { "{format.seconds().round_to(6).without_exponent()} s" }
 
 fn bed_row(bed: Bed, format: Format, fader: Fader) -> List<Text> {
   claim result.size == 2 and result[0] == bed.kind.name

@@ -8,6 +8,10 @@ import ./report { Report }
 import ./scene { Scene }
 import ./wav { Passes }
 
+// Repeating a pass from memory is far quicker than playing it again. This many frames take 240 MB,
+// and last over five minutes at 48000 Hz.
+const max_kept_frames = 15_000_000
+
 // Gives the file to `add` a piece at a time. With no ports, it depends on nothing but the scene and
 // the number of passes.
 pub fn render<E>(scene: Scene, passes: Passes = 1, add: fn([u8]) fails E) -> Report fails E
@@ -72,7 +76,8 @@ pub fn render<E>(scene: Scene, passes: Passes = 1, add: fn([u8]) fails E) -> Rep
 
   prove stays_within(trial.peak, scene, scene.format.frames)
 
-  var repeater = Repeater.new(scene)
+  var repeater =
+    Repeater.new(scene, keeps_pass: passes > 1 and scene.format.frames <= max_kept_frames)
   wav.write(scene.format.repeated(passes), position => {
     invariant identical(repeater.playing.scene, scene) and repeater.count == position
 

@@ -10,24 +10,41 @@ pub type Repeater {
   start: Playback,
   pub readonly playing: Playback,
   pub readonly count: Int = 0,
+  keeps_pass: Bool,
+  kept: List<Frame>,
 }
   claim identical(@start.scene, @playing.scene) and @start.count == 0
-  claim @frames == @playing.scene.format.frames
-  claim @count >= 0 and @playing.count <= @frames and @playing.count % @frames == @count % @frames
-  claim if @count > 0 { @playing.count > 0 }
+  claim @frames == @playing.scene.format.frames and @count >= 0
+  claim @kept.size == if @keeps_pass { @playing.count } else { 0 }
+  claim @playing.count
+    == if @keeps_pass { min(@count, @frames) } else { (@count - 1) % @frames + 1 }
+  claim every position, frame in @kept {
+    mix_at(@playing.scene, position) is some(mix) and identical(mix, frame)
+  }
 
-pub fn Repeater.new(scene: Scene) -> Repeater {
+// With `keeps_pass`, the first pass is held in memory. Otherwise each is played from the same
+// start.
+pub fn Repeater.new(scene: Scene, keeps_pass: Bool) -> Repeater {
   claim identical(result.playing.scene, scene) and result.count == 0
 
+  frames = scene.format.frames
+  var kept = List<Frame>()
+  if keeps_pass { kept.reserve(frames) }
+
   start = Playback.new(scene)
-  Repeater { frames: scene.format.frames, start, playing: start }
+  Repeater { frames, start, playing: start, keeps_pass, kept }
 }
 
 pub fn Repeater.next(edit self) -> Frame {
   claim identical(@playing.scene, old @playing.scene) and @count == old @count + 1
   claim mix_at(@playing.scene, old @count % @frames) is some(frame) and identical(frame, result)
 
-  if @playing.count == @frames { @playing = @start }
+  position = @count % @frames
   @count += 1
-  @playing.next()
+  if position < @kept.size { return @kept[position] }
+
+  if @playing.count == @frames { @playing = @start }
+  frame = @playing.next()
+  if @keeps_pass { @kept.push(frame) }
+  frame
 }

@@ -52,11 +52,14 @@ fn save_loop(options: Options) {
     }
   }
 
-  // It has the passes that were asked for, which are only refused if a WAV file can't hold them.
+  // It has the passes that were asked for, which are refused just when a WAV file can't hold them.
   claim before fill_file(_, passes, _) { passes == options.passes }
+  claim before io.save_with(_, _, _) {
+    last scene.parse returned written and fits_in_wav(written.format.frames * options.passes)
+  }
+
   claim if fails TooManyPasses(_) {
-    last scene.parse returned written
-      and 36 + 4 * written.format.frames * options.passes > 0xffff_ffff
+    last scene.parse returned written and not fits_in_wav(written.format.frames * options.passes)
   }
 
   claim if succeeds {
@@ -79,6 +82,9 @@ fn save_loop(options: Options) {
     add => io.write_stdout(fill_file(wanted, options.passes, add).text()),
   )
 }
+
+// The header has 32 bits for the size of all that comes after its first 8 bytes.
+spec fn fits_in_wav(frames: Int) -> Bool { 36 + 4 * frames <= 0xffff_ffff }
 
 fn load_recording(options: Options, name: Str, line: Int) -> Recording {
   path = locate(options.scene, name)
@@ -116,7 +122,7 @@ fn locate(scene_file: cli.File, name: Str) -> Path {
 
 // Renders the loop into the file that's being saved, and follows its bytes for the proof.
 fn fill_file(wanted: Scene, passes: Passes, add: fn([u8]) fails io.Error) -> Report {
-  proved require passes <= wanted.format.max_passes()
+  claim if succeeds { result.passes == passes }
 
   var file: ProofOnly<List<u8>> = proof_only([])
   report = render(wanted, passes, bytes => {
@@ -124,7 +130,7 @@ fn fill_file(wanted: Scene, passes: Passes, add: fn([u8]) fails io.Error) -> Rep
     file = extended(file, bytes)
   })
 
-  holds_whole_loop(file, wanted.format, passes)
+  holds_whole_loop(file, wanted.format.repeated(passes))
   report
 }
 
@@ -133,11 +139,11 @@ fn extended(file: ProofOnly<List<u8>>, bytes: [u8]) -> ProofOnly<List<u8>> {
 }
 
 // The file is a 44-byte header and exactly the frames that were asked for, and the header says so.
-fn holds_whole_loop(file: ProofOnly<List<u8>>, format: Format, passes: Passes) {
-  proved require file.size == 44 + 4 * format.frames * passes
+fn holds_whole_loop(file: ProofOnly<List<u8>>, format: Format) {
+  proved require file.size == 44 + 4 * format.frames
   proved require little_endian(file[4..8]) == file.size - 8
   proved require little_endian(file[24..28]) == format.rate
-  proved require little_endian(file[40..44]) == 4 * format.frames * passes
+  proved require little_endian(file[40..44]) == 4 * format.frames
 }
 
 fn complain(exit_code: u8, message: Str) -> u8 {

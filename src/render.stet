@@ -16,7 +16,7 @@ const max_kept_frames = 15_000_000
 // the number of passes.
 pub fn render<E>(scene: Scene, passes: Passes = 1, add: fn([u8]) fails E) -> Report fails E
     uses nothing {
-  proved require passes <= scene.format.max_passes()
+  require passes <= scene.format.max_passes()
   claim before wav.write(format, _, _) {
     format.frames == passes * scene.format.frames and format.rate == scene.format.rate
   }
@@ -87,7 +87,7 @@ pub fn render<E>(scene: Scene, passes: Passes = 1, add: fn([u8]) fails E) -> Rep
     mix * factor
   }, add)
 
-  playing = repeater.playing
+  playing = repeater.whole_pass()
   Report {
     scene,
     passes,

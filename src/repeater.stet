@@ -16,8 +16,11 @@ pub type Repeater {
   claim identical(@start.scene, @playing.scene) and @start.count == 0
   claim @frames == @playing.scene.format.frames and @count >= 0
   claim @kept.size == if @keeps_pass { @playing.count } else { 0 }
-  claim @playing.count
-    == if @keeps_pass { min(@count, @frames) } else { (@count - 1) % @frames + 1 }
+  claim if @keeps_pass or @count == 0 {
+    @playing.count == min(@count, @frames)
+  } else {
+    @playing.count == (@count - 1) % @frames + 1
+  }
   claim every position, frame in @kept {
     mix_at(@playing.scene, position) is some(mix) and identical(mix, frame)
   }
@@ -33,6 +36,14 @@ pub fn Repeater.new(scene: Scene, keeps_pass: Bool) -> Repeater {
 
   start = Playback.new(scene)
   Repeater { frames, start, playing: start, keeps_pass, kept }
+}
+
+// The playback of a whole pass, for its faders and its peak.
+pub fn Repeater.whole_pass(self) -> Playback {
+  proved require @count > 0 and @count % @playing.scene.format.frames == 0
+  claim identical(result.scene, @playing.scene) and result.count == result.scene.format.frames
+
+  @playing
 }
 
 pub fn Repeater.next(edit self) -> Frame {

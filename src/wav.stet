@@ -20,15 +20,14 @@ pub fn Format.seconds(self) -> F64 { F64(@frames) / F64(@rate) }
 
 // The most times that a sound fits in one file, back to back.
 pub fn Format.max_passes(self) -> Passes {
-  // The header's 32 bits can give the size of that many, and not of one more.
-  claim 36 + 4 * @frames * result <= 0xffff_ffff
-  claim 36 + 4 * @frames * (result + 1) > 0xffff_ffff
+  claim @frames * result <= max_frames < @frames * (result + 1)
 
   max_frames / @frames
 }
 
 pub fn Format.repeated(self, passes: Passes) -> Format {
   require passes <= @max_passes()
+  claim result.frames == passes * @frames and result.rate == @rate
 
   Format { frames: @frames * passes, rate: @rate }
 }

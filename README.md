@@ -19,6 +19,23 @@ That takes a second or two, and prints:
 Add `--seed 8` for another take of the same scene. The exit code is 1 for a mistake in the scene,
 and 2 for a wrong option, a file that can't be read or written, or a recording that can't be used.
 
+## One long file
+
+For a site that won't loop a file for you, `--passes` saves the loop several times, back to back:
+
+    tmp/main scenes/coast.scene --out stream.wav --passes 60
+
+Each pass has exactly the samples that the run would have saved without the option, so a sound
+`at 52.5s` plays in every one. It works with `--seed`. With more than one pass, the report has a row
+for the whole file, and its other rows still describe one pass:
+
+    loop      2,880,000 samples at 48000 Hz (60 s), seed 7
+    file      172,800,000 samples in 60 passes (3600 s)
+
+The count is a whole number, 1 or more, and the default is 1. The passes together have to fit in the
+1,073,741,814 samples that a WAV file holds, which for this scene is 372 passes, or 6 hours 12
+minutes. Any other count is a wrong option, so there's no report and nothing is saved.
+
 ## Scene files
 
     # A wet evening on the coast.
@@ -117,6 +134,9 @@ These refusals name the scene's line, print no report and save nothing:
   *at least*.
 - **Recordings are held in memory,** each name once: 46 MB for two minutes at 48000 Hz. Converting
   two minutes from 44100 Hz takes about 2 seconds, and to or from 384000 Hz about 15.
+- **With `--passes`, a loop of up to 15,000,000 samples is held in memory:** 46 MB for a minute at
+  48000 Hz, and 240 MB at most. The hour above takes about 5 seconds. A longer loop isn't held, and
+  is synthesized again for each pass.
 - **A scene, its recordings and a seed give the same file within one version.** Between versions,
   the sound changes only where a requested change or the mending of a fault calls for it.
 - **An interrupted run may leave a hidden file** beside the output, which can be as large as the
@@ -131,7 +151,12 @@ The proofs are about runs that don't panic.
 Proved:
 - **Length.** A length is accepted if, and only if, it's a whole number of samples that a WAV file
   holds, and it becomes exactly that many frames. The bytes that are made for the file are a header
-  and exactly that many frames, and the header gives the same count and rate.
+  and exactly that many frames for each pass, and the header gives the same total and rate.
+- **Passes.** The file has as many as `--passes` asks for. Each frame that's converted for it is the
+  first pass's frame at that place in the loop, at the same master gain, so the passes are alike and
+  nothing comes between them. A count of 1 or more is refused as too many just when a WAV file can't
+  hold it. Reading the option, the `file` row, and that the master gain and the report's other rows
+  are those of a run without the option, are only tested.
 - **The scene that's played** is the one that was read, with only its seed replaced by `--seed`. Each
   bed has its own kind, swell and pan. Each frame that's converted for the file is the beds' frame
   for that position plus every sound's, times one master gain, so nothing fades or lags on the way.
@@ -170,7 +195,7 @@ Proved:
   sign, and becomes two bytes that read back as that number. That no sample is NaN is checked at run
   time.
 - **Repeatability.** The compiler checks that rendering uses no clock, file or outside randomness,
-  so it depends on the scene, its recordings and the seed alone.
+  so it depends on the scene, its recordings, the seed and the number of passes alone.
 - **Your files.** Saving the output is the only way that the program changes a file, and it's only
   saved after a check has found that it isn't the scene file or any recording that was opened. That
   a recording isn't a hidden file that the save would remove is only tested.
@@ -193,8 +218,10 @@ Only tested:
   files, in which no drift is longer than the loop.
 - **Sounds in the file.** Saved files are compared, sample by sample, with the beds plus each play.
   test/sounds.py finds scattered plays of a converted recording in the file, and measures them.
+- **Passes in the file.** Saved files are compared, byte for byte, with the single loop pasted end to
+  end. test/passes.sh does that for a loop that's too long to hold in memory as well.
 - A save that fails or is killed leaves the old file or the whole new one. A report that can't be
   printed leaves the old one.
 
-slow/longest.sh renders the longest loop that a WAV file holds, and slow/recordings.sh plays the
-largest recordings and thousands of sounds.
+slow/longest.sh renders the longest loop that a WAV file holds, slow/passes.sh fills a WAV file with
+passes, and slow/recordings.sh plays the largest recordings and thousands of sounds.

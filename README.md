@@ -146,63 +146,61 @@ These refusals name the scene's line, print no report and save nothing:
 
 ## What's proved, and what's tested
 
-The proofs are about runs that don't panic.
+The proofs are about runs that don't panic. They start from the settings and recordings as the
+program has read them, and end at the bytes that it makes for the file. Reading, saving and the
+other jobs that these rules share are under "Only tested", below.
 
 Proved:
 - **Length.** A length is accepted if, and only if, it's a whole number of samples that a WAV file
-  holds, and it becomes exactly that many frames. The bytes that are made for the file are a header
-  and exactly that many frames for each pass, and the header gives the same total and rate.
-- **Passes.** The file has as many as `--passes` asks for. Each frame that's converted for it is the
-  first pass's frame at that place in the loop, at the same master gain, so the passes are alike and
-  nothing comes between them. A count of 1 or more is refused as too many just when a WAV file can't
-  hold it. Reading the option, the `file` row, and that the master gain and the report's other rows
-  are those of a run without the option, are only tested.
+  holds. Each pass has exactly that many, and the file's header gives the right total and rate.
+- **Passes.** The file has as many as `--passes` asks for. Each is the same as the first, sample for
+  sample, with nothing between them. A count is refused as too many just when a WAV file can't hold
+  it. That each pass is the loop that you'd get without the option is only tested.
 - **The scene that's played** is the one that was read, with only its seed replaced by `--seed`. Each
-  bed has its own kind, swell and pan. Each frame that's converted for the file is the beds' frame
-  for that position plus every sound's, times one master gain, so nothing fades or lags on the way.
-  How the mixer makes the beds from the seed and adds them up, and how fast a bed drifts, are only
-  tested.
+  bed has its own kind, swell and pan. Each sample is the beds plus every sound at that moment, times
+  one master gain, so nothing fades or lags on the way. Making the beds' sound, adding them together,
+  and how fast they drift, are only tested.
 - **Whole sounds.** Each sound plays exactly as often as its line asks, or once from the sample that
-  its time falls in. Every frame of every play is in the mix in its place, even across the loop
-  point, and the sound adds nothing anywhere else. One line's plays never overlap, and from one start
-  to the next is between half and twice the average. That they're uneven, that one recording's
-  plays don't depend on another's, and that sounds leave the beds as they were, are only tested.
-- **A play's gain** in dB is steady and within its sound's level. The sound's row in the report has a
-  range that's inside that level and takes in every play's gain. Turning decibels into a factor, the
-  pan's factors, the rest of the row, and that its range is no wider than the plays', are only tested.
-- **A recording's length.** None over two minutes is accepted. Converting one to the scene's rate
-  keeps its duration, rounded up to a whole sample, and changes nothing if it's at that rate already.
-  Reading its samples, the conversion's accuracy, the fades, and that each line's sound gets its own
-  recording and settings, are only tested.
-- **Gain.** Each bed's gain in dB stays between the minimum and maximum of its swell. Its row in the
-  printed report has its kind, and a range that's inside its swell and takes in its gain at every
-  frame. That the range is no wider than the loop's, turning decibels into a factor, multiplying the
-  sound by it and laying out the rows are only tested.
+  its time falls in. Every play is whole and in its place, even across the loop point, and the sound
+  adds nothing anywhere else. One line's plays never overlap, and from one start to the next is
+  between half and twice the average. That they're uneven, that one recording's plays don't depend on
+  another's, and that sounds leave the beds as they were, are only tested.
+- **Gain.** A bed's gain in dB stays within its swell. A play's is steady, and within its sound's
+  level. The range that the report gives for each is inside those limits, and takes in every gain
+  that was used. That the range is no wider than it need be is only tested.
 - **Slow drifts.** If a bed's drift is longer than the loop, its gain never strays from its level by
   more than its share of the way to its minimum or its maximum, give or take a billionth of a
-  decibel. That it goes as far as it should, that its tone follows, the remark in its row, and that
-  other beds aren't narrowed, are only tested.
-- **Peak.** No sample is converted to more than 29204, which is -1 dBFS. That the mix's peak is a
-  number under 10^12 and the master gain isn't negative are checked at run time. The peak that the
-  report prints is only tested.
-- **Falling short.** The report only says that the target was met if the program's meter reads
+  decibel. That it goes as far as it should, that its tone follows, and that other beds aren't
+  narrowed, are only tested.
+- **A recording's length.** None over two minutes is played. Converting one to the scene's rate keeps
+  its duration, rounded up to a whole sample, and changes nothing if it's at that rate already. The
+  conversion's accuracy and the fades are only tested.
+- **Peak.** No sample goes beyond ±29204, which is -1 dBFS. That the mix's peak is a number under
+  10^12 and the master gain isn't negative are checked at run time.
+- **Falling short.** The report only says that the target was met if the program's own meter reads
   within 0.001 dB of it, at the master gain that the file is saved with. Otherwise it gives how far
-  under the target the meter reads at that gain, or says "at least" if the meter reads nothing there,
-  or else the mix is far too quiet to hear and is reported as silent. That the meter measures the
-  loop rightly, that a loop that falls short reaches all the way to -1 dBFS, and that the search for
-  the gain ends, are only tested.
+  short the meter reads, or says "at least" if the meter reads nothing. It only says "silent" for a
+  mix that's far too quiet to hear. That the meter is right, that a loop that falls short is turned
+  all the way up to -1 dBFS, and that the search for the gain ends, are only tested.
 - **16 bits.** A sample is rounded to the nearest step, stops at ±32767, never takes the opposite
   sign, and becomes two bytes that read back as that number. That no sample is NaN is checked at run
   time.
 - **Repeatability.** The compiler checks that rendering uses no clock, file or outside randomness,
   so it depends on the scene, its recordings, the seed and the number of passes alone.
 - **Your files.** Saving the output is the only way that the program changes a file, and it's only
-  saved after a check has found that it isn't the scene file or any recording that was opened. That
-  a recording isn't a hidden file that the save would remove is only tested.
+  saved after a check has found that it isn't the scene file or a recording. But a save also removes
+  the hidden file that an interrupted one left, which has a name like `.coast.wav.….saving~`. That a
+  recording with such a name is refused is only tested, and a scene file with one can be removed.
 
 Only tested:
-- **Both ends.** The proofs don't cover turning the scene's text into its settings, or that the
-  bytes that are made reach the file unchanged.
+- **Reading.** That the options, each line of the scene and each recording are read rightly and
+  accepted when they should be, and that each sound gets its own recording and settings.
+- **Saving.** That the bytes that are made reach the file unchanged, and that the header says 16-bit
+  stereo.
+- **From decibels to sound.** That a gain or a pan scales the sound as much as it should. How loud a
+  bed is at level 0 is only tested for one seed, and surf can be nearly 5 dB over -19 LUFS.
+- **The rest of the report.** Its layout, the `loop`, `file` and `peak` rows, the master gain that it
+  prints, the brackets after each range, and that `--passes` leaves the other rows as they were.
 - **The loop point.** The mixer's position is proved to go from the last frame to the first. That
   the sound there is the same is tested: playing on past the end gives the first pass again, to far
   less than a 16-bit step. Saved files are compared with that, and searched for a click, a jump or a

@@ -70,3 +70,51 @@ name. Copy any scene to `.k.wav.c3bb0f80df4a4c42.saving~`, and run it with `--ou
   of five minutes, and 206 seconds as 36 passes of ten. One pass of ten minutes takes 11.
 - **Is a file over 4 GB wanted?** This is NOTES.md's open question. Too many passes are refused
   cleanly, so an 8- or 10-hour stream at 48000 Hz can't be made.
+
+## 2027-01-07, a second look, at be8abec
+
+The code hasn't changed since the review above, so its bugs are still open. This one looked elsewhere.
+
+Tried, with the built program, and found right:
+- 500 scenes of overlapping recordings, in every layout and across the loop point. Each matched a
+  separate model to within one 16-bit step. Some recordings had a whole WAV file inside an extra chunk.
+- 4,000 recordings with damaged headers. Each was played or refused by its line, and none panicked.
+- The loop point of 1,000 loops of odd lengths, which was no rougher than the samples around it. No
+  kind of bed had a stray tone, or repeated itself within the loop.
+- README.md's figures for the pace of a long drift, the loudness of a change of tone, one reading of
+  the coast scene (100 seeds), memory, and the time to convert a recording. Also 5,000 beds.
+- Odd names for the output, the scene's folder and a recording: 255 bytes, not UTF-8, control
+  characters, a final slash and a dangling link.
+- A run that's paused while another saves, and one whose scene is replaced, whose folder is moved or
+  whose hidden file is removed.
+
+### Bugs
+
+**1. An interrupted run's hidden file can stay for good, if another run was saving to the same name.**
+It loses no data, but it can waste up to 4 GB out of sight. Start this twice, half a second apart.
+Kill the second run three seconds later, and let the first finish:
+
+    tmp/main scenes/coast.scene --out stream.wav --passes 120
+
+Then save to stream.wav again.
+
+- Right answer: no hidden file is left. README.md says that "the next save to that name removes it".
+- What it did: `.stream.wav.70966ec81643e66d-2.saving~` was still there after three more saves, which
+  all exited with 0. It held 440 MB. README.md says that it "can be as large as the loop", and the
+  loop is 11.5 MB.
+
+### For the owner to decide
+
+- **Should the -1 dBFS ceiling hold between the samples too?** README.md names this gap, but only for
+  low rates, and with a figure of +0.3 dBFS. It's wider than that, and a player may clip:
+  - `length 60s`, `rate 8000`, `loudness -10`, `seed 106` and `rain level 0 swell -6..6 drift 9s`
+    reaches +2.1 dBFS. Of seeds 0 to 199, 26 go over +0.3.
+  - At 48000 Hz and the default loudness, a harsh recording (a burst of clipped white noise) over rain
+    went above +3 dBFS. The `peak` row read -1.00 dBFS in both cases.
+- **Should a recording that's exactly as long as the loop be faded?** A user may bring a seamless drone
+  of their own. With 10 seconds of a 200 Hz tone `at 0s` in a 10-second loop, the tone drops from 2,600
+  to nothing at the loop point, in a notch 4 ms wide, on every pass. That's the fade that README.md
+  describes, but it makes the kind of seam that SPEC.md is there to avoid, with no warning.
+- **Should a pan move a stereo recording, or only turn one side down?** It does the second, as for a
+  bed. So a recording with sound only on its left vanishes at `pan 1`: the samples were the same as
+  without its line, and the report still said that it played once at 0.00 dB.

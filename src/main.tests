@@ -75,8 +75,13 @@ fn without_sounds(scene_text: Str) -> Scene {
   scene.parse(lines.join("\n"), (_, _) => panic("there are no sounds left"))
 }
 
-// Runs a scene, and checks its report. The file has to be as long and as loud as that says, and the
-// step over its loop point no larger than the steps on either side.
+fn has_reported_peak(sound: [Frame], report: [Str]) -> Bool {
+  peak = sound.map(frame => frame.peak()).max() else panic("a loop has frames")
+  report[report.size - 1].ends_with("({(peak * 32767.0).round()} of 32767)")
+}
+
+// Runs a scene, and checks its report. The file has to have the length, loudness and peak that it
+// gives, and the step over its loop point has to be no larger than the steps on either side.
 fn expect_loop(scene_text: Str, report: [Str], options: Str = "") {
   wanted = without_sounds(scene_text)
   with_tool(() => {
@@ -87,6 +92,7 @@ fn expect_loop(scene_text: Str, report: [Str], options: Str = "") {
     sound = frames_of(read_file_bytes("a.wav") else panic("the run succeeded"))
     expect sound.size == wanted.format.frames
     expect measures_as(sound, wanted.format.rate, wanted.loudness, 0.15)
+    expect has_reported_peak(sound, report)
 
     around = sound[sound.size - 200..] + sound[..200]
     steps = List.filled_by(399, i => (around[i + 1] - around[i]).peak())
@@ -584,4 +590,64 @@ test "--help describes --passes" with scenarios {
 
 test "whatever fails, the output is the old file or has every pass" with scenarios {
   with_tool(() => check_all_or_nothing("in -o old.wav --passes 5"))
+}
+
+test "surf at level 0 is -19 LUFS, even with a seed whose waves are large" with scenarios {
+  set_time_limit(120s)
+  expect_loop("length 20s\nrate 48000\nseed 79\nsurf level 0 swell 0..0 drift 5s\n", [
+    "loop      960,000 samples at 48000 Hz (20 s), seed 79",
+    "surf      gain 0.00 to 0.00 dB (swell 0..0)",
+    "loudness  -23 LUFS, after a master gain of -4.00 dB",
+    "peak      -9.38 dBFS (11128 of 32767)",
+  ])
+}
+
+test "each surf bed in a mix is brought to its level, by --seed and in every pass" with scenarios {
+  set_time_limit(120s)
+  bay = """
+    length 10s
+    rate 48000
+    loudness -40
+    surf level -3 swell -9..0 drift 5s pan -0.5
+    wind level -3 swell -6..0 drift 4s pan 0.5
+    surf level -8 swell -12..-4 drift 40s pan 1
+    """
+  report = [
+    "loop      480,000 samples at 48000 Hz (10 s), seed 15",
+    "file      960,000 samples in 2 passes (20 s)",
+    "surf      gain -8.82 to -0.11 dB (swell -9..0)",
+    "wind      gain -5.82 to -0.19 dB (swell -6..0)",
+    "surf      gain -8.90 to -7.08 dB (swell -12..-4, narrowed as its drift is longer than the loop)",
+    "loudness  -40 LUFS, after a master gain of -21.32 dB",
+    "peak      -27.02 dBFS (1461 of 32767)",
+  ]
+
+  with_tool(() => {
+    write_file("bay.scene", bay)
+    expect_passes("bay.scene --seed 15", "bay.wav", 2, report)
+    sound = frames_of(read_file_bytes("single.wav") else panic("the run succeeded"))
+    expect measures_as(sound, 48_000, -40.0, 0.05) and has_reported_peak(sound, report)
+  })
+}
+
+const wave_settings = "rate 8000\nloudness -20\nseed 6\nsurf level 0 swell 0..0 drift 1s\n"
+
+const one_second_report = [
+  "loop      8,000 samples at 8000 Hz (1 s), seed 6",
+  "surf      gain 0.00 to 0.00 dB (swell 0..0)",
+  "loudness  -20 LUFS, after a master gain of -1.00 dB",
+  "peak      -7.14 dBFS (14408 of 32767)",
+]
+
+test "surf is brought to its level in a loop of one second" with scenarios {
+  expect_loop("length 8000 samples\n{wave_settings}", one_second_report)
+}
+
+test "surf in a loop that's one sample under a second is left as it is" with scenarios {
+  expect_loop("length 7999 samples\n{wave_settings}", [
+    "loop      7,999 samples at 8000 Hz (0.999875 s), seed 6",
+    "surf      gain 0.00 to 0.00 dB (swell 0..0)",
+    "loudness  -20 LUFS, after a master gain of -1.86 dB",
+    "peak      -7.14 dBFS (14401 of 32767)",
+  ])
 }

@@ -7,6 +7,9 @@ type ShortLoop = Int where 1 <= it <= 20_000
 // At 8000 Hz, a drift can be exactly as long as one of these.
 type DriftLongLoop = Int where 4000 <= it <= 20_000
 
+// What a loop has after its first second. At 8000 Hz, the longest has three waves.
+type SpareFrames = Int where 0 <= it <= 200_000
+
 fn steady(kind: Kind, level: F64 = 0.0) -> Bed {
   Bed { kind, swell: Swell { low: level, level, high: level }, drift: 2.0 }
 }
@@ -212,4 +215,37 @@ test "every kind of bed is about equally loud at the same level, at any rate" {
   var mixer = Mixer.new(scene)
   measured = loudness.measure(scene.format, () => mixer.next())
   expect measured.loudness(0.0) is some(found) and found.is_near(-19.0, 2.0)
+}
+
+// A second bed of surf has waves of its own, and is heard alone by taking the first from the mix.
+test "in a loop of a second or more, each surf bed at level 0 is -19 LUFS" (
+  rate: Rate,
+  spare: SpareFrames,
+  seed: u64,
+) {
+  set_time_limit(120s)
+  one = scene_of([steady(:surf)], rate + spare, rate, seed)
+  var alone = Mixer.new(one)
+  first = loudness.measure(one.format, () => alone.next())
+  expect first.loudness(0.0) is some(found) and found.is_near(-19.0, 1e-6)
+
+  alone = Mixer.new(one)
+  var both = Mixer.new(Scene { ..one, beds: [steady(:surf), steady(:surf)] })
+  second = loudness.measure(one.format, () => both.next() - alone.next())
+  expect second.loudness(0.0) is some(other) and other.is_near(-19.0, 1e-6)
+}
+
+test "any surf bed is the steady one at level 0, times its own gain and pan" (
+  bed: Bed,
+  frames: ShortLoop,
+  seed: u64,
+) {
+  set_time_limit(120s)
+  var mixer = Mixer.new(scene_of([Bed { ..bed, kind: :surf }], frames, seed: seed))
+  pan = Frame { left: (1.0 - bed.pan).sqrt(), right: (1.0 + bed.pan).sqrt() }
+  for plain in play(scene_of([steady(:surf)], frames, seed: seed)) {
+    heard = mixer.next()
+    gain = (10.0).pow(mixer.faders()[0].gain / 20.0)
+    expect (heard / gain - plain * pan).peak() < 1e-10
+  }
 }

@@ -21,11 +21,12 @@
 8. When a bed's drift is longer than the loop, its gain never strays from its level by more than its
    share of the way to its minimum or its maximum. Its share is the loop's length divided by its
    drift.
-9. A scene with no drift longer than its loop sounds exactly as it did.
+9. A scene without surf gives the same file as before.
 10. Every pass has each sound whole, exactly as often as I asked, even across the loop point.
 11. Each play's gain is within the level that I gave it.
 12. No run changes my recordings.
 13. Every pass in the file is the same loop, sample for sample, with nothing between one and the next.
+14. In a loop of a second or more, surf is as loud as its level says, whatever the seed and the rate.
 
 ## Other rules that a user would notice
 - A bed's gain is its own fader, before its pan and the master gain that normalizes the mix. So
@@ -39,6 +40,8 @@
   drops. Neither gets louder for it, so that's left to the gain.
 - Surf's waves are part of its sound and not of its gain, so they come and go whatever its swell is.
   There's one about every 9 seconds, and a shorter loop has one quick wave.
+- Surf is brought to -19 LUFS by one steady amount, which its level, swell, drift and pan don't
+  affect. That isn't part of its gain, so the report doesn't show it.
 - Adding, removing or moving a bed doesn't change the noise in beds of other kinds.
 - A loop of one or two samples may hold no sound. It's then saved as silence, and the report says so.
 - A loop that falls short of its target loudness is still saved, with exit code 0.

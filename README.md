@@ -13,8 +13,8 @@ That takes a second or two, and prints:
     surf      gain -5.90 to -0.08 dB (swell -6..0)
     wind      gain -19.45 to -3.17 dB (swell -20..-3)
     rain      gain -17.73 to -8.46 dB (swell -18..-8)
-    loudness  -23 LUFS, after a master gain of -4.65 dB
-    peak      -6.99 dBFS (14659 of 32767)
+    loudness  -23 LUFS, after a master gain of -2.58 dB
+    peak      -7.40 dBFS (13984 of 32767)
 
 Add `--seed 8` for another take of the same scene. The exit code is 1 for a mistake in the scene,
 and 2 for a wrong option, a file that can't be read or written, or a recording that can't be used.
@@ -94,9 +94,10 @@ relative name starts from the scene file's folder, and double quotes let it hold
 | `times 5` | The seed scatters that many plays, from 1 to 1000, unevenly where there's room. They never overlap one another, and from one start to the next is between half and twice the average, counting round the loop point. |
 | `pan 0.4` | As for a bed. |
 
-**A bed at level 0 is about -19 LUFS** before the master gain, give or take 2 dB. So a recording
-that measures -19 LUFS in stereo is as loud at level 0 as such a bed, and one that measures -13 LUFS
-needs level -6.
+**A bed at level 0 is about -19 LUFS** before the master gain, in a loop of one second or more. Rain
+and wind are within 2 dB of that. Each surf bed is exactly -19 LUFS, heard alone and unpanned at a
+steady level 0, whatever the seed and the rate. So a recording that measures -19 LUFS in stereo is as
+loud at level 0 as such a bed, and one that measures -13 LUFS needs level -6.
 
 A play that runs past the loop's end goes on at its start. Different lines may overlap, and add up.
 Sounds count toward the loudness and the peak, and change nothing in the beds but the master gain.
@@ -127,6 +128,10 @@ These refusals name the scene's line, print no report and save nothing:
   scene just once differs by up to 0.1 dB, but by 0.3 dB if it's cut to 10 seconds, and by 1.3 dB at
   2 seconds. If one brief sound carries nearly all of the loudness, a reading also depends on where
   the meter's 400 ms blocks fall, so two meters may differ by about 0.6 dB.
+- **In a loop under one second, a bed's loudness depends on the seed.** Surf isn't brought to -19 LUFS
+  there, and can be about 5 dB from it. So can rain and wind in a loop of a hundredth of a second.
+- **Each surf bed is played one more time,** to measure it, so surf alone takes about half as long
+  again as it otherwise would.
 - **The number of swells in a short loop is left to chance.** A minute of `drift 10s` usually has 4
   to 9, and about one seed in 40 gives 3 or fewer.
 - **A loop that's held under -70 LUFS has no loudness to measure.** That takes a recording whose
@@ -197,8 +202,9 @@ Only tested:
   accepted when they should be, and that each sound gets its own recording and settings.
 - **Saving.** That the bytes that are made reach the file unchanged, and that the header says 16-bit
   stereo.
-- **From decibels to sound.** That a gain or a pan scales the sound as much as it should. How loud a
-  bed is at level 0 is only tested for one seed, and surf can be nearly 5 dB over -19 LUFS.
+- **From decibels to sound.** That a gain or a pan scales the sound as much as it should, and how loud
+  a bed is at level 0. Surf is measured for generated seeds, rates and lengths, and rain and wind for
+  one seed.
 - **The rest of the report.** Its layout, the `loop`, `file` and `peak` rows, the master gain that it
   prints, the brackets after each range, and that `--passes` leaves the other rows as they were.
 - **The loop point.** The mixer's position is proved to go from the last frame to the first. That
@@ -212,8 +218,8 @@ Only tested:
   loop of a few seconds by some tenths of a decibel more.
 - **Tone.** A drift's change of tone alters the loudness of rain by up to about 0.2 dB, and of wind
   by up to about 0.5 dB.
-- **The same sound as before.** test/coast.py and test/unchanged.sh hold digests of three scenes'
-  files, in which no drift is longer than the loop.
+- **The same sound as before.** test/coast.py and test/unchanged.sh hold digests of six scenes'
+  files, with surf and without.
 - **Sounds in the file.** Saved files are compared, sample by sample, with the beds plus each play.
   test/sounds.py finds scattered plays of a converted recording in the file, and measures them.
 - **Passes in the file.** Saved files are compared, byte for byte, with the single loop pasted end to

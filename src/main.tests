@@ -140,7 +140,7 @@ test "each side of a lopsided swell is narrowed toward the level" with scenarios
   expect_loop(scene_text, [
     "loop      80,000 samples at 8000 Hz (10 s), seed 3",
     "surf      gain -7.46 to -3.12 dB (swell -20..0, narrowed as its drift is longer than the loop)",
-    "loudness  -23 LUFS, after a master gain of 1.21 dB",
+    "loudness  -23 LUFS, after a master gain of 2.22 dB",
     "peak      -9.57 dBFS (10884 of 32767)",
   ])
 }
@@ -170,8 +170,8 @@ test "a drift that's only just longer than the loop is narrowed" with scenarios 
     "loop      80,000 samples at 8000 Hz (10 s), seed 0",
     "surf      gain -5.71 to 5.08 dB (swell -6..6)",
     "surf      gain -5.69 to 5.20 dB (swell -6..6, narrowed as its drift is longer than the loop)",
-    "loudness  -23 LUFS, after a master gain of -6.06 dB",
-    "peak      -10.11 dBFS (10230 of 32767)",
+    "loudness  -23 LUFS, after a master gain of -8.44 dB",
+    "peak      -9.78 dBFS (10630 of 32767)",
   ])
 }
 
@@ -193,8 +193,8 @@ test "each bed is judged by its own drift" with scenarios {
       "surf      gain -3.64 to -2.30 dB (swell -6..0, narrowed as its drift is longer than the loop)",
       "wind      gain -19.34 to -3.47 dB (swell -20..-3)",
       "rain      gain -17.49 to -8.55 dB (swell -18..-8)",
-      "loudness  -26 LUFS, after a master gain of -6.45 dB",
-      "peak      -10.04 dBFS (10319 of 32767)",
+      "loudness  -26 LUFS, after a master gain of -5.82 dB",
+      "peak      -10.29 dBFS (10020 of 32767)",
     ],
     " --seed 8",
   )
@@ -266,7 +266,7 @@ fn with_wave(steps: fn()) {
       expect run_command("sounds/wave.scene --out sounds/wave.wav").stdout.lines() == [
         "loop      16,000 samples at 8000 Hz (2 s), seed 2",
         "surf      gain 0.00 to 0.00 dB (swell 0..0)",
-        "loudness  -20 LUFS, after a master gain of 0.46 dB",
+        "loudness  -20 LUFS, after a master gain of -1.00 dB",
         "peak      -6.34 dBFS (15795 of 32767)",
       ]
 
@@ -489,7 +489,7 @@ test "three passes are saved back to back, as a file that another scene can play
       "loop      16,000 samples at 8000 Hz (2 s), seed 2",
       "file      48,000 samples in 3 passes (6 s)",
       "surf      gain -5.63 to 0.00 dB (swell -6..0)",
-      "loudness  -20 LUFS, after a master gain of 0.38 dB",
+      "loudness  -20 LUFS, after a master gain of -1.08 dB",
       "peak      -6.42 dBFS (15650 of 32767)",
     ])
 
@@ -518,7 +518,7 @@ test "one pass has no row for the file, and sixty each have every sound, by --se
     expect_passes("wave.scene", "wave.wav", 1, [
       "loop      16,000 samples at 8000 Hz (2 s), seed 2",
       "surf      gain -5.63 to 0.00 dB (swell -6..0)",
-      "loudness  -20 LUFS, after a master gain of 0.38 dB",
+      "loudness  -20 LUFS, after a master gain of -1.08 dB",
       "peak      -6.42 dBFS (15650 of 32767)",
     ])
 

@@ -4,9 +4,10 @@
 // loop, so they repeat exactly. All that's carried from frame to frame is ringing that dies away,
 // and a mixer starts by playing the loop's end, so its first frame has that ringing in it already.
 import random { Rng }
-import ./fader { Drift, Fader, Surge, amplitude, share_for }
+import ./fader { Drift, Fader, Surge, Swell, amplitude, share_for }
 import ./filter { Filter }
 import ./frame { Frame, silence }
+import ./loudness
 import ./rain { Rain }
 import ./scene { Bed, Kind, Scene }
 import ./surf { Surf }
@@ -19,6 +20,11 @@ const block_frames = 32
 // Anything that rings has to die away completely in this time. The slowest is a track's 30 Hz
 // filter, which falls by 1,100 dB a second.
 const run_up_seconds = 1
+
+// How loud a bed is at level 0. Rain and wind come close by themselves, but surf's loudness goes by
+// the waves that the seed picks, so it's measured and trimmed in any loop that's this long or more.
+const level_0_lufs = -19.0
+const min_trimmed_seconds = 1
 
 type Voice = rain(Rain) | wind(Wind) | surf(Surf)
 
@@ -128,16 +134,36 @@ pub fn Mixer.new(scene: Scene) -> Mixer {
 
   tracks = List.filled_by(scene.beds.size, index => {
     var seeds = seeds_for(scene, index)
-    Track.new(scene.beds[index], scene.format, edit seeds)
+    var track = Track.new(scene.beds[index], scene.format, edit seeds)
+    if edit track.voice is :surf(surf) { surf.trim = surf_trim(scene, index) }
+    track
   })
 
+  Mixer.after_run_up(scene.format, tracks)
+}
+
+fn Mixer.after_run_up(format: Format, take tracks: List<Track>) -> Mixer {
   // The run-up starts where a block does. In a short loop, it goes round many times.
-  run_up = run_up_seconds * scene.format.rate
-  start = (-run_up).floor_mod(scene.format.frames)
-  var mixer = Mixer { format: scene.format, tracks, position: start - start % block_frames }
+  run_up = run_up_seconds * format.rate
+  start = (-run_up).floor_mod(format.frames)
+  var mixer = Mixer { format, tracks, position: start - start % block_frames }
   for _ in 0..run_up { _ = mixer.next() }
   while mixer.position != 0 { _ = mixer.next() }
   mixer
+}
+
+// Plays a bed's surf alone, unpanned and at a steady level 0, and returns the factor that makes it
+// as loud as it should be. With no swell, its drift makes no difference.
+fn surf_trim(scene: Scene, index: Int) -> F64 {
+  format = scene.format
+  if format.frames < min_trimmed_seconds * format.rate { return 1.0 }
+
+  steady = Bed { kind: :surf, swell: Swell { low: 0.0, level: 0.0, high: 0.0 }, drift: 1.0 }
+  var seeds = seeds_for(scene, index)
+  var alone = Mixer.after_run_up(format, [Track.new(steady, format, edit seeds)])
+  found = loudness.measure(format, () => alone.next()).loudness(0.0)
+    else panic("a second of surf is far above the meter's gate")
+  amplitude(level_0_lufs - found)
 }
 
 // A bed's seeds go by its place among its own kind, so adding wind doesn't change the rain.

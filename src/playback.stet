@@ -6,6 +6,7 @@ import ./frame { Frame }
 import ./mixer { Mixer }
 import ./overlay { Overlay, are_cues_of, cues_for, with_sounds }
 import ./scene { Scene }
+import ./wav { FrameCount }
 
 // The scene's beds and sounds at a position, before the master gain. It's none only after a panic.
 pub spec fn mix_at(scene: Scene, position: Int) -> Frame? {
@@ -93,6 +94,12 @@ pub fn Playback.next(edit self) -> Frame {
   @count += 1
   @peak = max(@peak, mix.peak())
   mix
+}
+
+pub fn Playback.frames(self) -> FrameCount {
+  claim result == @scene.format.frames
+
+  @mixer.format.frames
 }
 
 pub fn Playback.faders(self) -> List<Fader> {

@@ -64,7 +64,9 @@ pub fn render<E>(scene: Scene, passes: Passes = 1, add: fn([u8]) fails E) -> Rep
     last Measurement.normalize returned master and identical(result.normalization, master)
   }
 
-  var trial = Playback.new(scene)
+  // Starting a playback means measuring each surf bed, so that's only done once.
+  start = Playback.new(scene)
+  var trial = copy start
   measured = loudness.measure(scene.format, () => trial.next())
 
   // The trial has played every frame that will be written, so its peak bounds them all.
@@ -77,7 +79,7 @@ pub fn render<E>(scene: Scene, passes: Passes = 1, add: fn([u8]) fails E) -> Rep
   prove stays_within(trial.peak, scene, scene.format.frames)
 
   var repeater =
-    Repeater.new(scene, keeps_pass: passes > 1 and scene.format.frames <= max_kept_frames)
+    Repeater.new(start, keeps_pass: passes > 1 and scene.format.frames <= max_kept_frames)
   wav.write(scene.format.repeated(passes), position => {
     invariant identical(repeater.playing.scene, scene) and repeater.count == position
 

@@ -2,7 +2,6 @@
 // pass to within a rounding error, which could tip a sample to the next 16-bit step.
 import ./frame { Frame }
 import ./playback { Playback, mix_at }
-import ./scene { Scene }
 import ./wav { FrameCount }
 
 pub type Repeater {
@@ -27,14 +26,14 @@ pub type Repeater {
 
 // With `keeps_pass`, the first pass is held in memory. Otherwise each is played from the same
 // start.
-pub fn Repeater.new(scene: Scene, keeps_pass: Bool) -> Repeater {
-  claim identical(result.playing.scene, scene) and result.count == 0
+pub fn Repeater.new(take start: Playback, keeps_pass: Bool) -> Repeater {
+  proved require start.count == 0
+  claim identical(result.playing.scene, start.scene) and result.count == 0
 
-  frames = scene.format.frames
+  frames = start.frames()
   var kept = List<Frame>()
   if keeps_pass { kept.reserve(frames) }
 
-  start = Playback.new(scene)
   Repeater { frames, start, playing: start, keeps_pass, kept }
 }
 

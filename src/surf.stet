@@ -67,6 +67,7 @@ pub type Surf {
   crash: Filter,
   foam: Filter,
   layers: Layers = calm,
+  pub trim: F64 = 1.0,  // a steady factor on the whole sound
 }
 
 pub fn Surf.new(format: Format, seed: u64) -> Surf {
@@ -90,5 +91,5 @@ pub fn Surf.next(edit self, edit rng: Rng) -> Frame {
   roar = @roar.split(@noise.next(edit rng)).low * @layers.roar
   crash = @crash.split(@noise.next(edit rng)).low * @layers.crash
   foam = @foam.split(@noise.next(edit rng)).middle * @layers.foam
-  roar * 1.7 + crash * 1.2 + foam * 0.3
+  (roar * 1.7 + crash * 1.2 + foam * 0.3) * @trim
 }

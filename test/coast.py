@@ -65,7 +65,7 @@ for channel in channels:
 
 # People keep a scene and a seed in place of the file, so a change to this is a change to their sound.
 digest = hashlib.sha256(Path("coast.wav").read_bytes()).hexdigest()
-assert digest == "20888121f5995262c11b8d030b3cdd8b676508a88f2f9b17ccf4bcf786667fb9", digest
+assert digest == "66bc13589bd0bcc8ad4b696eca6be07234ecdeb5bf23be410462839ca6ba7c94", digest
 
 render(SCENES / "study.scene", "study.wav")
 assert os.path.getsize("study.wav") == 44 + 4 * 300 * 44100

@@ -23,7 +23,7 @@ rain level 0 swell -6..6 drift 0.7s
 wind level -3 swell -3..-3 drift 0.7s
 END
 
-expect_digest 0f6b94af4e101eb8 <<END
+expect_digest a67eef9f053737bc <<END
 length 484800 samples
 rate 48000
 seed 5

@@ -651,3 +651,19 @@ test "surf in a loop that's one sample under a second is left as it is" with sce
     "peak      -7.14 dBFS (14401 of 32767)",
   ])
 }
+
+const unfinished_k = ".k.wav.c3bb0f80df4a4c42.saving~"
+
+test "a scene that's named like an unfinished save is refused, and kept" with scenarios {
+  scene_text = "length 2s\nrate 8000\nwind level 0 swell 0..0 drift 2s\n"
+  with_tool(() => {
+    write_file(unfinished_k, scene_text)
+    outcome = run_command("{unfinished_k} --out k.wav")
+    expect read_file(unfinished_k) == scene_text
+    expect outcome == refused(
+      2,
+      "the scene file is named like an unfinished save, which would be removed, so rename it",
+    )
+    expect read_file_bytes("k.wav") is none
+  })
+}

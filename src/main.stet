@@ -41,6 +41,12 @@ fn save_loop(options: Options) {
     every io.open(recording) returned _ { io.is_same_file(recording, out) returned false }
   }
 
+  // A save also removes what an interrupted one left, so no file that was read is named like that.
+  claim before io.save_with(_, _, _) {
+    (every io.read_text(path, _) returned _ { is_named_unfinished(path) returned false })
+      and every io.open(path) returned _ { is_named_unfinished(path) returned false }
+  }
+
   claim if succeeds { fill_file returned _ and fill_file.calls.size == 1 }
 
   // What's rendered is the scene in the file that was named, with nothing but its seed replaced.
@@ -95,8 +101,7 @@ fn load_recording(options: Options, name: Str, line: Int) -> Recording {
       fail Unusable { line, reason: "--out is `{name}`, which would be overwritten" }
     }
 
-    // A save removes the hidden file that an interrupted one left, which may be a whole loop.
-    if io.real_path(path).cut_last('/').1 is some(own_name) and file_trees.is_unfinished(own_name) {
+    if is_named_unfinished(path) {
       fail Unusable {
         line,
         reason: "`{name}` is an unfinished save, which would be removed, so rename it",
@@ -112,6 +117,11 @@ fn load_recording(options: Options, name: Str, line: Int) -> Recording {
       Problem(problem) => fail Unusable { line, reason: "`{name}` {problem.reason}" }
     }
   }
+}
+
+// Says whether the file, past any links, has a name like that of an interrupted save's hidden file.
+fn is_named_unfinished(path: Path) -> Bool {
+  io.real_path(path).cut_last('/').1 is some(name) and file_trees.is_unfinished(name)
 }
 
 // A scene may name a recording anywhere, as in `../thunder.wav`. The path is only ever read.

@@ -1,7 +1,8 @@
 // These tests run the real main on a simulated machine.
+import file_details
 import server/scenarios {
-  CommandResult, check_all_or_nothing, check_concurrent, read_file, read_file_bytes, run_command,
-  write_file,
+  CommandResult, check_all_or_nothing, check_concurrent, main_host, read_file, read_file_bytes,
+  run_command, write_file,
 }
 import ./editor { Header, pasted }
 import ./frame { Frame }
@@ -665,5 +666,32 @@ test "a scene that's named like an unfinished save is refused, and kept" with sc
       "the scene file is named like an unfinished save, which would be removed, so rename it",
     )
     expect read_file_bytes("k.wav") is none
+  })
+}
+
+// The last of these is how the library names a temporary file that isn't a save's.
+const odd_names = [
+  unfinished_k,
+  ".k.wav.c3bb0f80df4a4c42-2.saving~",
+  ".old.wav.0123456789abcdef.saving~",
+  ".k.wav.saving~",
+  "k.wav",
+  "tmp-3373162954-3314069723-1265401422-469237712",
+]
+
+test "no run changes or removes its scene or a recording, whatever they're named" with scenarios {
+  name = each(odd_names)
+  given = each(name, "link")
+  is_scene = each(true, false)
+  contents = if is_scene { copy breeze.bytes } else { Header {}.file([1, 2, 3]) }
+  with_tool(() => {
+    write_file(name, contents)
+    main_host().run_function(() => file_details.make_symlink(system.any_path(name), "link"))
+    write_file("in", "{breeze}sound {given} level 0 at 0s")
+    outcome = run_command("{if is_scene { given } else { "in" }} --out k.wav")
+    expect read_file_bytes(name) == contents
+
+    is_harmless = name is ".k.wav.saving~" or name.starts_with("tmp-")
+    expect outcome.exit_code == if is_harmless { 0 } else { 2 }
   })
 }

@@ -15,16 +15,15 @@
 5. The same scene file, recordings and seed give me the same file, byte for byte, within one
    version. A scene's sound changes between versions only where a ticket or a fault calls for it.
 6. The loop is as loud as I asked, or else the report tells me that it isn't.
-7. A run that fails leaves my files as they were, and no run overwrites my scene. The one
-   exception is a disk that fails once the whole new file is in place: the run may then fail and
-   leave that file.
+7. A run that fails leaves my files as they were. The one exception is a disk that fails once the
+   whole new file is in place: the run may then fail and leave that file.
 8. When a bed's drift is longer than the loop, its gain never strays from its level by more than its
    share of the way to its minimum or its maximum. Its share is the loop's length divided by its
    drift.
 9. A scene without surf gives the same file as before.
 10. Every pass has each sound whole, exactly as often as I asked, even across the loop point.
 11. Each play's gain is within the level that I gave it.
-12. No run changes my recordings.
+12. No run changes or removes my scene or its recordings.
 13. Every pass in the file is the same loop, sample for sample, with nothing between one and the next.
 14. In a loop of a second or more, surf is as loud as its level says, whatever the seed and the rate.
 
@@ -58,8 +57,9 @@
   under 4 ms never reaches its full level.
 - A recording is cut short if any of the samples that its header promises are missing. Damage after
   the last sample, as in an editor's tags, doesn't matter.
-- A recording has to be a file, and not a pipe. Nor can it be the hidden file that an interrupted
-  run left, until that's renamed, since a save would remove it.
+- A recording has to be a file, and not a pipe.
+- Whether a scene or a recording is named like an unfinished save goes by the file's own name, and
+  not a link's, whatever the output is. A scene is checked for that before its text is read.
 - The scene's text is read to its end before any recording is. Then each sound is checked in turn,
   and the first that's refused decides the exit code.
 - Whether the passes fit in a WAV file is checked after the scene and its recordings are read, so a

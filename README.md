@@ -145,7 +145,8 @@ These refusals name the scene's line, print no report and save nothing:
 - **A scene, its recordings and a seed give the same file within one version.** Between versions,
   the sound changes only where a requested change or the mending of a fault calls for it.
 - **An interrupted run may leave a hidden file** beside the output, which can be as large as the
-  loop. The next save to that name removes it.
+  loop. The next save to that name removes it. Its name is like `.coast.wav.….saving~`, so a scene
+  file or a recording with such a name is refused, with exit code 2, until it's renamed.
 - **A run that fails leaves your files as they were, with one exception.** If the disk fails once the
   whole new file is in place, the run may fail and leave that file.
 
@@ -193,9 +194,9 @@ Proved:
 - **Repeatability.** The compiler checks that rendering uses no clock, file or outside randomness,
   so it depends on the scene, its recordings, the seed and the number of passes alone.
 - **Your files.** Saving the output is the only way that the program changes a file, and it's only
-  saved after a check has found that it isn't the scene file or a recording. But a save also removes
-  the hidden file that an interrupted one left, which has a name like `.coast.wav.….saving~`. That a
-  recording with such a name is refused is only tested, and a scene file with one can be removed.
+  saved after a check has found that it isn't the scene file or a recording. A save also removes
+  the hidden file that an interrupted one left, so it only starts after a check has found that
+  neither the scene file nor a recording is named like one. That these checks are right is only tested.
 
 Only tested:
 - **Reading.** That the options, each line of the scene and each recording are read rightly and

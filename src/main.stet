@@ -23,6 +23,7 @@ Options is cli.Cli {
 }
 
 type OutputIsScene {}
+type SceneIsUnfinished {}
 type TooManyPasses { most: Int }
 
 // The recording that's named on this line of the scene can't be played.
@@ -71,6 +72,8 @@ fn save_loop(options: Options) {
   claim if succeeds {
     last render returned report and io.printed() == report.text().bytes
   }
+
+  if is_named_unfinished(options.scene.path()) { fail SceneIsUnfinished {} }
 
   var wanted = scene.parse(io.read_text(options.scene.path()), (name, line) => {
     load_recording(options, name, line)
@@ -121,7 +124,9 @@ fn load_recording(options: Options, name: Str, line: Int) -> Recording {
 
 // Says whether the file, past any links, has a name like that of an interrupted save's hidden file.
 fn is_named_unfinished(path: Path) -> Bool {
-  io.real_path(path).cut_last('/').1 is some(name) and file_trees.is_unfinished(name)
+  // A pipe has no name. Nor has a file that's missing, which is reported when it's read.
+  real_path = io.real_path(path) catch io.Error { reason: :missing, .. } { return false }
+  real_path.cut_last('/').1 is some(name) and file_trees.is_unfinished(name)
 }
 
 // A scene may name a recording anywhere, as in `../thunder.wav`. The path is only ever read.
@@ -168,6 +173,10 @@ fn main() -> u8 {
       Invalid { line: none, reason } => complain(1, reason)
       Unusable { line, reason } => complain(2, "line {line}: {reason}")
       OutputIsScene(_) => complain(2, "--out is the scene file, which would be overwritten")
+      SceneIsUnfinished(_) => complain(
+        2,
+        "the scene file is named like an unfinished save, which would be removed, so rename it",
+      )
       TooManyPasses { most } => complain(
         2,
         "--passes can be at most {most} for this loop, as a WAV file holds up to {wav.max_frames} samples",

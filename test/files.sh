@@ -56,6 +56,13 @@ play leftover.wav
 expected='line 4: `leftover.wav` is an unfinished save, which would be removed, so rename it'
 expect_refusal sound.scene --out k.wav 3>&1
 
+expected="the scene file is named like an unfinished save, which would be removed, so rename it"
+expect_refusal leftover.wav --out k.wav 3>&1
+expect_refusal /dev/stdin --out k.wav 3>&1 < .k.wav.c3bb0f80df4a4c42.saving~
+
+# A scene from a pipe has no name to check.
+cat scene | "$PROGRAM" /dev/stdin --out /dev/null > /dev/null
+
 play pipe.wav
 expected="line 4: \"./pipe.wav\": it's a pipe, a socket or a device that can't be used here"
 expect_refusal sound.scene --out new.wav 3>&1

@@ -311,6 +311,7 @@ fn expect_layers(path: Str, scene_text: Str, report: [Str], lufs: F64, plays: [P
   bare = without_sounds(scene_text)
   expect sound.size == bare.format.frames
   expect measures_as(sound, bare.format.rate, lufs, 0.15)
+  expect has_reported_peak(sound, report)
 
   mix = layered(bare, plays)
   master = (sound.sum(frame => frame.power()) / mix.sum(frame => frame.power())).sqrt()
@@ -694,4 +695,33 @@ test "no run changes or removes its scene or a recording, whatever they're named
     is_harmless = name is ".k.wav.saving~" or name.starts_with("tmp-")
     expect outcome.exit_code == if is_harmless { 0 } else { 2 }
   })
+}
+
+// Saves one second of surf as sounds/wave.wav before the steps.
+fn with_short_wave(steps: fn()) {
+  wave = "length 8000 samples\n{wave_settings}"
+  scenarios.run(main, autostart: false, files: [("sounds/wave.scene", wave)], () => {
+    expect run_command("sounds/wave.scene -o sounds/wave.wav").stdout.lines() == one_second_report
+    steps()
+  })
+}
+
+test "a sound is heard in the channel that a bed's pan leaves silent" with scenarios {
+  set_time_limit(120s)
+  scene_text = """
+    length 120s
+    rate 8000
+    wind level 0 swell -3..3 drift 9s pan 1
+    sound wave.wav level 0 at 1s
+    """
+  report = [
+    "loop      960,000 samples at 8000 Hz (120 s), seed 0",
+    "wind      gain -2.94 to 2.96 dB (swell -3..3)",
+    "sound     gain 0.00 to 0.00 dB (wave.wav, once)",
+    "loudness  -23 LUFS, after a master gain of -3.82 dB",
+    "peak      -6.70 dBFS (15155 of 32767)",
+  ]
+
+  plays = [Played { start: 8000, level: 0.0 }]
+  with_short_wave(() => expect_layers("sounds/side.scene", scene_text, report, -23.0, plays))
 }

@@ -1,5 +1,6 @@
 import math { tau }
 import ./fader
+import ./processor { is_slow }
 
 // Measures a loop of a tone in both channels, which plays each level in dBFS for as many seconds.
 fn measure_tone(rate: Rate, hertz: F64, parts: [(F64, Int)]) -> Measurement {
@@ -77,4 +78,21 @@ test "a loop with no sound in it isn't turned up" {
   offset = each(0.0, 0.5)
   still = measure(Format { frames: 1, rate: 8000 }, () => Frame { left: offset, right: offset })
   expect still.normalize(-23.0, offset) is :silent
+}
+
+test "the meter doesn't slow down when a channel falls silent or holds still" (
+  rate: Rate,
+  sound: List<i16>,
+  held: i16,
+) {
+  set_time_limit(120s)
+  var weighting = Weighting.new(rate)
+  for sample in sound {
+    _ = weighting.apply(Frame { left: F64(sample), right: F64(sample) })
+  }
+
+  for _ in 0..4 * rate {
+    weighted = weighting.apply(Frame { left: 0.0, right: F64(held) })
+    expect not is_slow(weighted.left) and not is_slow(weighted.right)
+  }
 }

@@ -1,4 +1,5 @@
 import ./loudness
+import ./processor { is_slow }
 import ./wav { Format }
 
 fn loudness_at(surge: Surge, rate: Rate) -> F64 {
@@ -22,4 +23,14 @@ fn drops_at(surge: Surge) -> Int {
 
 test "a downpour has more drops, and a lull has fewer" {
   expect 3 * drops_at(-1.0) < 2 * drops_at(0.0) and 3 * drops_at(0.0) < 2 * drops_at(1.0)
+}
+
+test "a drop doesn't slow the rain down, however long it's left to fade" (rate: Rate, seed: u64) {
+  set_time_limit(120s)
+  var rng = random.new(seed)
+  var drop = Drop.new(rate, edit rng)
+  for _ in 0..4 * rate {
+    _ = drop.next()
+    expect not is_slow(drop.x) and not is_slow(drop.y)
+  }
 }

@@ -221,6 +221,8 @@ Only tested:
   by up to about 0.5 dB.
 - **The same sound as before.** test/coast.py and test/unchanged.sh hold digests of six scenes'
   files, with surf and without.
+- **Speed.** test/speed.py checks that a bed that's panned fully to one side, with a sound, takes about
+  as long as one that's nearly so.
 - **Sounds in the file.** Saved files are compared, sample by sample, with the beds plus each play.
   test/sounds.py finds scattered plays of a converted recording in the file, and measures them.
 - **Passes in the file.** Saved files are compared, byte for byte, with the single loop pasted end to

@@ -5,6 +5,10 @@ pub Frame is vector
 
 pub const silence = Frame { left: 0.0, right: 0.0 }
 
+// Ringing that's left to die away reaches subnormal numbers, which some processors are very slow
+// with. Adding this gives it a floor, and is lost in the rounding of any real sound.
+pub const ringing_floor = 1e-100
+
 // Scales each channel by its own factor. This is what `a * b` means for two frames.
 pub fn Frame.times(self, other: Frame) -> Frame {
   Frame { left: @left * other.left, right: @right * other.right }

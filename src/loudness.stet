@@ -2,7 +2,7 @@
 import math { pi }
 import ./fader { amplitude }
 import ./filter { Filter }
-import ./frame { Frame }
+import ./frame { Frame, ringing_floor }
 import ./scene { Lufs }
 import ./wav { Format, FrameCount, Rate }
 
@@ -50,7 +50,7 @@ fn Weighting.new(rate: Rate) -> Weighting {
 fn sinc(angle: F64) -> F64 { angle.sin() / angle }
 
 fn Weighting.apply(edit self, input: Frame) -> Frame {
-  bands = @shelf.split(input)
+  bands = @shelf.split(input + ringing_floor)  // A hard pan leaves a channel silent.
   shelved = bands.low + bands.middle * shelf_middle_gain + bands.high * shelf_high_gain
   @high_pass.split(shelved).high * high_pass_gain
 }

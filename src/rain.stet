@@ -3,7 +3,7 @@ import math { tau }
 import random { Rng }
 import ./fader { Surge }
 import ./filter { Filter }
-import ./frame { Frame, silence }
+import ./frame { Frame, ringing_floor, silence }
 import ./wav { Rate }
 import ./white_noise { WhiteNoise }
 
@@ -76,7 +76,7 @@ fn Drop.new(rate: Rate, edit rng: Rng) -> Drop {
 }
 
 fn Drop.next(edit self) -> Frame {
-  x = @x * @cos - @y * @sin
+  x = @x * @cos - @y * @sin + ringing_floor
   @y = @x * @sin + @y * @cos
   @x = x
   @place * @y

@@ -725,3 +725,12 @@ test "a sound is heard in the channel that a bed's pan leaves silent" with scena
   plays = [Played { start: 8000, level: 0.0 }]
   with_short_wave(() => expect_layers("sounds/side.scene", scene_text, report, -23.0, plays))
 }
+
+test "a save removes the hidden file of a run that was killed beside another" with scenarios {
+  leftover = ".stream.wav.70966ec81643e66d-2.saving~"
+  with_tool(() => {
+    write_file(leftover, "RIFF")
+    expect run_command("in --out stream.wav").exit_code == 0
+    expect read_file(leftover) is none
+  })
+}

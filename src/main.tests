@@ -734,3 +734,64 @@ test "a save removes the hidden file of a run that was killed beside another" wi
     expect read_file(leftover) is none
   })
 }
+
+// A file that's beside the output, k.wav, and whether a save of that is to remove it.
+table Neighbor | file_name: Str                                   | is_leftover: Bool {
+  first        | ".k.wav.c3bb0f80df4a4c42.saving~"                | true
+  second       | ".k.wav.c3bb0f80df4a4c42-2.saving~"              | true
+  third        | ".k.wav.c3bb0f80df4a4c42-3.saving~"              | true
+  fortieth     | ".k.wav.c3bb0f80df4a4c42-40.saving~"             | true
+  of_shorter   | ".k.c3bb0f80df4a4c42-2.saving~"                  | false
+  of_longer    | ".k.wav.bak.c3bb0f80df4a4c42-2.saving~"          | false
+  look_alike   | ".k.wav.notes.saving~"                           | false
+  backup       | ".k.wav.c3bb0f80df4a4c42.saving~.bak"            | false
+  partial_tree | ".partial-tree-of-k.wav"                         | false
+  temporary    | "tmp-3373162954-3314069723-1265401422-469237712" | false
+}
+
+test "a save removes every unfinished save of its output, and no other file" (
+  neighbors: List<Neighbor>,
+) with scenarios {
+  out = each("takes/k.wav", "link")
+  with_tool(() => {
+    write_file("takes/k.wav", "old")
+    main_host().run_function(() => file_details.make_symlink("takes/k.wav", "link"))
+    for neighbor in neighbors { write_file("takes/{neighbor.file_name}", "RIFF") }
+
+    outcome = run_command("in --out {out}")
+    expect outcome.exit_code == 0 and outcome.stderr == ""
+    for neighbor in neighbors {
+      expect (read_file("takes/{neighbor.file_name}") is none) == neighbor.is_leftover
+    }
+  })
+}
+
+test "what can't be removed stops neither the save nor the removal of the rest" with scenarios {
+  with_tool(() => {
+    locked = Neighbor.second.file_name
+    in_folder = "{Neighbor.third.file_name}/notes"
+    for name in [locked, in_folder, Neighbor.fortieth.file_name] { write_file(name, "RIFF") }
+    main_host().edit_disk(disk => disk.denied.push(locked))
+
+    expect run_command("in --out k.wav").exit_code == 0
+    expect read_file_bytes("k.wav")?.size == 44 + 4 * 4000
+    expect read_file(locked) == "RIFF" and read_file(in_folder) == "RIFF"
+    expect read_file(Neighbor.fortieth.file_name) is none
+  })
+}
+
+test "two runs that clear the same leftovers both save" with scenarios {
+  with_tool(() => {
+    for neighbor in [Neighbor.first, :second] { write_file(neighbor.file_name, "RIFF") }
+    check_concurrent("in -o k.wav", "in -o k.wav --seed 8")
+  })
+}
+
+test "whatever fails as a leftover is cleared, the output is the old file or the whole new one"
+    with scenarios {
+  with_tool(() => {
+    write_file("k.wav", "old")
+    write_file(Neighbor.second.file_name, "RIFF")
+    check_all_or_nothing("in -o k.wav")
+  })
+}

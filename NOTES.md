@@ -47,6 +47,8 @@
 - The report is printed just before the new file takes its place. If it can't be printed, nothing is
   saved. If the disk fails after that, the exit code is 2 although there's a report.
 - The output has to be a file, and not a pipe.
+- A save only clears its own output's unfinished saves. It does so before it writes, so they're gone
+  even if it then fails. A run that's refused for its options, scene or recordings clears none.
 - A sound's plays and gains go by the seed, its name as it's written, and how many earlier lines have
   that name. So renaming a recording moves its plays, and so may adding or removing an earlier line
   with the same name. Changing a level or a pan moves nothing.

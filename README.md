@@ -145,8 +145,10 @@ These refusals name the scene's line, print no report and save nothing:
 - **A scene, its recordings and a seed give the same file within one version.** Between versions,
   the sound changes only where a requested change or the mending of a fault calls for it.
 - **An interrupted run may leave a hidden file** beside the output, which can be as large as the
-  loop. The next save to that name removes it. Its name is like `.coast.wav.….saving~`, so a scene
-  file or a recording with such a name is refused, with exit code 2, until it's renamed.
+  whole file, with all of its passes. The next save to that name removes every such file that no run
+  is still writing. If it can't list the folder, or write to or remove one, it saves all the same.
+  The name is like `.coast.wav.….saving~`, so a scene file or a recording with such a name is refused,
+  with exit code 2, until it's renamed.
 - **A run that fails leaves your files as they were, with one exception.** If the disk fails once the
   whole new file is in place, the run may fail and leave that file.
 
@@ -193,10 +195,10 @@ Proved:
   time.
 - **Repeatability.** The compiler checks that rendering uses no clock, file or outside randomness,
   so it depends on the scene, its recordings, the seed and the number of passes alone.
-- **Your files.** Saving the output is the only way that the program changes a file, and it's only
-  saved after a check has found that it isn't the scene file or a recording. A save also removes
-  the hidden file that an interrupted one left, so it only starts after a check has found that
-  neither the scene file nor a recording is named like one. That these checks are right is only tested.
+- **Your files.** The program changes files only by saving the output and by clearing unfinished
+  saves. The output is only saved after a check has found that it isn't the scene file or a recording.
+  Nothing is saved or cleared until a check has found that none of those is named like an unfinished
+  save, and only a file with such a name is cleared. That these checks are right is only tested.
 
 Only tested:
 - **Reading.** That the options, each line of the scene and each recording are read rightly and
@@ -229,6 +231,8 @@ Only tested:
   end. test/passes.sh does that for a loop that's too long to hold in memory as well.
 - A save that fails or is killed leaves the old file or the whole new one. A report that can't be
   printed leaves the old one.
+- **Unfinished saves.** That a save clears all of its output's, but none that a run is still writing.
+  test/leftovers.py does that with real runs, some of which it kills.
 
 slow/longest.sh renders the longest loop that a WAV file holds, slow/passes.sh fills a WAV file with
 passes, and slow/recordings.sh plays the largest recordings and thousands of sounds.

@@ -4,4 +4,6 @@ stet 55 sha384:26ddffcae810c9e652173bd82c143449b901fbec22662ef3d37be99e9c436ea6b
 limits src/main.stet
   may read anything  // A scene may name a recording anywhere.
   may edit $--out
-  only src/main may use files, system.any_path
+  only src/main, src/leftovers may use files
+  only src/main may use system.any_path
+  only src/leftovers may use file_details.resolve_link, system.Path.parent

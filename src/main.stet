@@ -3,6 +3,7 @@ import cli
 import file_trees
 import io
 import system
+import ./leftovers
 import ./recording { Recording }
 import ./render { render }
 import ./report { Report }
@@ -29,12 +30,12 @@ type TooManyPasses { most: Int }
 // The recording that's named on this line of the scene can't be played.
 type Unusable { line: Int, reason: Text }
 
-// The one save that's checked below is the only way that any file is changed.
+// The one save that's checked below, with its clearing of leftovers, is all that changes any file.
 claim never uses files except [files.read, save_loop]
 
 // Saves the loop and prints its report. Whatever fails, the output is the old file or the new one.
 fn save_loop(options: Options) {
-  claim never uses files except [files.read, io.save_with]
+  claim never uses files except [files.read, leftovers.remove_for, io.save_with]
   claim before io.save_with(out, _, _) { io.is_same_file(options.scene.path(), out) returned false }
 
   // Nor is the output any of the recordings that were opened.
@@ -45,6 +46,14 @@ fn save_loop(options: Options) {
   // A save also removes what an interrupted one left, so no file that was read is named like that.
   claim before io.save_with(_, _, _) {
     (every io.read_text(path, _) returned _ { is_named_unfinished(path) returned false })
+      and every io.open(path) returned _ { is_named_unfinished(path) returned false }
+  }
+
+  // Leftovers are only cleared for the output, once the scene and its recordings have passed that.
+  claim before leftovers.remove_for(out) {
+    out == options.out.path()
+      and is_named_unfinished(options.scene.path()) returned false
+      and scene.parse returned _
       and every io.open(path) returned _ { is_named_unfinished(path) returned false }
   }
 
@@ -84,6 +93,9 @@ fn save_loop(options: Options) {
 
   most = wanted.format.max_passes()
   if options.passes > most { fail TooManyPasses { most } }
+
+  // This comes first, as the new file may need the room.
+  leftovers.remove_for(options.out.path())
 
   // The report is printed before the new file takes the old one's place, as that can't be undone.
   io.save_with(

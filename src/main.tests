@@ -795,3 +795,15 @@ test "whatever fails as a leftover is cleared, the output is the old file or the
     check_all_or_nothing("in -o k.wav")
   })
 }
+
+test "a recording that's a folder is refused as one" with scenarios {
+  with_tool(() => {
+    write_file("takes/note.txt", "The takes go here.\n")
+    write_file(
+      "a.scene",
+      "length 4s\nrate 8000\nwind level 0 swell 0..0 drift 2s\nsound takes level 0 at 0s\n",
+    )
+    expect run_command("a.scene --out a.wav") == refused(2, "line 4: \"./takes\": it's a folder")
+    expect read_file_bytes("a.wav") is none
+  })
+}

@@ -59,7 +59,7 @@
   under 4 ms never reaches its full level.
 - A recording is cut short if any of the samples that its header promises are missing. Damage after
   the last sample, as in an editor's tags, doesn't matter.
-- A recording has to be a file, and not a pipe.
+- A recording has to be a file. A folder, a pipe or a device is refused as that, with exit code 2.
 - Whether a scene or a recording is named like an unfinished save goes by the file's own name, and
   not a link's, whatever the output is. A scene is checked for that before its text is read.
 - The scene's text is read to its end before any recording is. Then each sound is checked in turn,

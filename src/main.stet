@@ -1,5 +1,6 @@
 // soundscape SCENE --out FILE [--seed N] [--passes N]
 import cli
+import file_details { open_regular_file }
 import file_trees
 import io
 import system
@@ -40,13 +41,13 @@ fn save_loop(options: Options) {
 
   // Nor is the output any of the recordings that were opened.
   claim before io.save_with(out, _, _) {
-    every io.open(recording) returned _ { io.is_same_file(recording, out) returned false }
+    every open_regular_file(recording) returned _ { io.is_same_file(recording, out) returned false }
   }
 
   // A save also removes what an interrupted one left, so no file that was read is named like that.
   claim before io.save_with(_, _, _) {
     (every io.read_text(path, _) returned _ { is_named_unfinished(path) returned false })
-      and every io.open(path) returned _ { is_named_unfinished(path) returned false }
+      and every open_regular_file(path) returned _ { is_named_unfinished(path) returned false }
   }
 
   // Leftovers are only cleared for the output, once the scene and its recordings have passed that.
@@ -54,7 +55,7 @@ fn save_loop(options: Options) {
     out == options.out.path()
       and is_named_unfinished(options.scene.path()) returned false
       and scene.parse returned _
-      and every io.open(path) returned _ { is_named_unfinished(path) returned false }
+      and every open_regular_file(path) returned _ { is_named_unfinished(path) returned false }
   }
 
   claim if succeeds { fill_file returned _ and fill_file.calls.size == 1 }
@@ -110,8 +111,7 @@ spec fn fits_in_wav(frames: Int) -> Bool { 36 + 4 * frames <= 0xffff_ffff }
 fn load_recording(options: Options, name: Str, line: Int) -> Recording {
   path = locate(options.scene, name)
   {
-    file = io.open(path)
-    if file.stat().kind is not :file { fail file.error(:not_file) }
+    file = open_regular_file(path)
     if io.is_same_file(path, options.out.path()) {
       fail Unusable { line, reason: "--out is `{name}`, which would be overwritten" }
     }

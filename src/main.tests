@@ -1,5 +1,4 @@
 // These tests run the real main on a simulated machine.
-import file_details
 import server/scenarios {
   CommandResult, check_all_or_nothing, check_concurrent, main_host, read_file, read_file_bytes,
   run_command, write_file,

@@ -806,3 +806,24 @@ test "a recording that's a folder is refused as one" with scenarios {
     expect read_file_bytes("a.wav") is none
   })
 }
+
+test "a gain that rounds to zero has no sign" with scenarios {
+  scene_text = """
+    length 4s
+    rate 8000
+    wind level -0.004 swell -0.004..-0.004 drift 2s
+    sound wave.wav level -0.001 at 1s
+    sound wave.wav level -0.006 at 2.5s
+    """
+  report = [
+    "loop      32,000 samples at 8000 Hz (4 s), seed 0",
+    "wind      gain 0.00 to 0.00 dB (swell -0.004..-0.004)",
+    "sound     gain 0.00 to 0.00 dB (wave.wav, once)",
+    "sound     gain -0.01 to -0.01 dB (wave.wav, once)",
+    "loudness  -23 LUFS, after a master gain of -4.99 dB",
+    "peak      -9.64 dBFS (10798 of 32767)",
+  ]
+
+  plays = [Played { start: 8000, level: -0.001 }, Played { start: 20_000, level: -0.006 }]
+  with_short_wave(() => expect_layers("sounds/zero.scene", scene_text, report, -23.0, plays))
+}

@@ -31,6 +31,7 @@
 - A bed's gain is its own fader, before its pan and the master gain that normalizes the mix. So
   raising every bed by the same amount changes nothing.
 - Gains move in steps of 32 samples.
+- A gain in the report that rounds to zero reads `0.00`, with no sign. A swell isn't rounded.
 - A drift is adjusted to fit the loop. If it's longer than the loop, the bed still moves in each
   pass, so for a constant gain, give the swell the same minimum and maximum.
 - A drift is read to about 16 digits, so one that only passes the loop's length in a later digit

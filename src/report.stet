@@ -58,11 +58,20 @@ fn samples_text(format: Format) -> Text { format.frames.with_noun("sample", "sam
 
 fn seconds_text(format: Format) -> Text { "{format.seconds().round_to(6).without_exponent()} s" }
 
+// Rounding the number first would drop the sign too, but could tip a tie the other way.
+fn gain_text(decibels: F64) -> Text {
+  claim result != "-0.00"
+  claim result == decibels.to_fixed(2) or (result == "0.00" and decibels.to_fixed(2) == "-0.00")
+
+  text = decibels.to_fixed(2)
+  if text == "-0.00" { "0.00" } else { text }
+}
+
 fn bed_row(bed: Bed, format: Format, fader: Fader) -> List<Text> {
   claim result.size == 2 and result[0] == bed.kind.name
-  claim result[1].starts_with("gain {fader.lowest.to_fixed(2)} to {fader.highest.to_fixed(2)} dB")
+  claim result[1].starts_with("gain {gain_text(fader.lowest)} to {gain_text(fader.highest)} dB")
 
-  reached = "{fader.lowest.to_fixed(2)} to {fader.highest.to_fixed(2)} dB"
+  reached = "{gain_text(fader.lowest)} to {gain_text(fader.highest)} dB"
   allowed = "{fader.swell.low}..{fader.swell.high}"
   is_narrowed = share_for(format, bed.drift) < 1.0 and fader.swell.low < fader.swell.high
   remark = if is_narrowed { ", narrowed as its drift is longer than the loop" } else { "" }
@@ -71,11 +80,11 @@ fn bed_row(bed: Bed, format: Format, fader: Fader) -> List<Text> {
 
 fn sound_row(cue: Cue) -> List<Text> {
   claim result.size == 2 and result[0] == "sound"
-  claim result[1].starts_with("gain {cue.gains().0.to_fixed(2)} to {cue.gains().1.to_fixed(2)} dB")
+  claim result[1].starts_with("gain {gain_text(cue.gains().0)} to {gain_text(cue.gains().1)} dB")
 
   (lowest, highest) = cue.gains()
   how_often = cue.sound.timing.how_often()
-  ["sound", "gain {lowest.to_fixed(2)} to {highest.to_fixed(2)} dB ({cue.sound.name}, {how_often})"]
+  ["sound", "gain {gain_text(lowest)} to {gain_text(highest)} dB ({cue.sound.name}, {how_often})"]
 }
 
 fn Report.loudness_text(self) -> Text {
@@ -89,7 +98,7 @@ fn Report.loudness_text(self) -> Text {
   }
 
   target = @scene.loudness
-  gain = loudness.decibels(@normalization.factor()).to_fixed(2)
+  gain = gain_text(loudness.decibels(@normalization.factor()))
   short = "dB short of {target} LUFS, as a master gain above {gain} dB risks clipping"
   match @normalization {
     :on_target(_) => "{target} LUFS, after a master gain of {gain} dB"

@@ -1,10 +1,7 @@
 # Notes
 
 ## Open questions about the spec
-- Is a file over 4 GB wanted? `--passes` is to take any count from 1 up, but also to save one
-  ordinary WAV file, which holds only 1,073,741,814 samples (6 hours 12 minutes at 48000 Hz). A count
-  that goes past that is refused as a wrong option, and the message gives the most that fit. A longer
-  file would need another format, such as RF64.
+None.
 
 ## Rules that must always hold
 1. My loop holds exactly the number of samples that I asked for.

@@ -34,7 +34,8 @@ for the whole file, and its other rows still describe one pass:
 
 The count is a whole number, 1 or more, and the default is 1. The passes together have to fit in the
 1,073,741,814 samples that a WAV file holds, which for this scene is 372 passes, or 6 hours 12
-minutes. Any other count is a wrong option, so there's no report and nothing is saved.
+minutes. Any other count is a wrong option, so there's no report and nothing is saved. No file is
+larger than those 4 GB.
 
 ## Scene files
 
@@ -112,22 +113,36 @@ linearly. At the scene's rate it isn't filtered. At another, it keeps its pitch 
 rounded up to a whole sample. Tones under 0.4 of the lower rate keep their level within 0.1 dB, and
 any false tone is at least 60 dB down.
 
+A recording that's as long as the loop is faded like any other, so a seamless drone dips for 4 ms
+where its ends meet. A pan scales each side of a stereo recording, and doesn't move sound from one to
+the other. So one with sound only on its left is silent at `pan 1`, though its row says that it played.
+
 These refusals name the scene's line, print no report and save nothing:
 - **Exit code 1:** a mistake in the line, a recording over two minutes long, or one line's plays
   together being longer than the loop.
-- **Exit code 2:** a recording that's unreadable, has no samples, is cut short or is in another
-  format, or one that `--out` names, by whatever name.
+- **Exit code 2:** a recording that's unreadable, isn't a file, has no samples, is cut short, is in
+  another format or is named like an unfinished save, or one that `--out` names, by whatever name.
 
 ## Limits
 
 - **The first frame isn't stored twice.** The file ends on the frame before it, so play it with no
   gap and no overlap.
-- **The -1 dBFS ceiling is for the samples.** At low rates the wave between them can go higher. Rain
-  at 8000 Hz can reach +0.3 dBFS there, and clip in a player.
+- **The -1 dBFS ceiling is for the samples alone.** At any rate, the wave between them can go higher,
+  and clip in a player. Nothing limits that. Rain at 8000 Hz has reached +2.1 dBFS there, and a harsh
+  recording at 48000 Hz over +3.
 - **Loudness is that of the loop as it repeats,** for a minute or more. A meter that reads the coast
   scene just once differs by up to 0.1 dB, but by 0.3 dB if it's cut to 10 seconds, and by 1.3 dB at
-  2 seconds. If one brief sound carries nearly all of the loudness, a reading also depends on where
-  the meter's 400 ms blocks fall, so two meters may differ by about 0.6 dB.
+  2 seconds.
+- **If brief sounds carry nearly all of the loudness, a file can read differently from its report.** A
+  meter takes 400 ms blocks, one every tenth of a second, and the report only measures as many passes
+  as last a minute. Unless the loop is a whole number of tenths long, later passes fall differently on
+  those blocks, and another meter may start its blocks elsewhere in any case.
+  - With one brief sound over quiet beds, the difference is up to about 1 dB, either way. A
+    60.01-second loop with one beep reads -23.00 LUFS, but -22.14 with `--passes 10`.
+  - There's no fixed limit if the rest of the mix is near the level that a meter ignores, 10 dB under
+    the average. Ten passes of one loud beep and thirty faint ones have read 13 dB over the report.
+  - A meter that reads the file just once cuts a sound that crosses the loop point in two. With one
+    pass and one beep, it has read 2 dB under the report.
 - **In a loop under one second, a bed's loudness depends on the seed.** Surf isn't brought to -19 LUFS
   there, and can be about 5 dB from it. So can rain and wind in a loop of a hundredth of a second.
 - **Each surf bed is played one more time,** to measure it, so surf alone takes about half as long
@@ -141,7 +156,7 @@ These refusals name the scene's line, print no report and save nothing:
   two minutes from 44100 Hz takes about 2 seconds, and to or from 384000 Hz about 15.
 - **With `--passes`, a loop of up to 15,000,000 samples is held in memory:** 46 MB for a minute at
   48000 Hz, and 240 MB at most. The hour above takes about 5 seconds. A longer loop isn't held, and
-  is synthesized again for each pass.
+  is synthesized again for each pass, which makes a file of the same length about ten times slower.
 - **A scene, its recordings and a seed give the same file within one version.** Between versions,
   the sound changes only where a requested change or the mending of a fault calls for it.
 - **An interrupted run may leave a hidden file** beside the output, which can be as large as the
@@ -218,7 +233,8 @@ Only tested:
   src/listener.tests, at any rate, and test/coast.py, both on target and short of it. They have to
   agree with the report to 0.05 dB, or 0.15 dB below 22050 Hz, plus up to 0.3 dB for rounding to 16
   bits in the quietest loops. A block that's that near a gate may count either way, which can move a
-  loop of a few seconds by some tenths of a decibel more.
+  loop of a few seconds by some tenths of a decibel more. How far ten passes of brief sounds can read
+  from one is measured in src/render.tests.
 - **Tone.** A drift's change of tone alters the loudness of rain by up to about 0.2 dB, and of wind
   by up to about 0.5 dB.
 - **The same sound as before.** test/coast.py and test/unchanged.sh hold digests of six scenes'

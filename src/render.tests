@@ -324,3 +324,38 @@ test "a loop that its peak holds under the meter's gate is saved, and reported a
     "peak      -1.00 dBFS (29204 of 32767)",
   ]
 }
+
+fn beep(level: F64, position: Int) -> Sound {
+  tone(1000.0, 80, Level { low: level, high: level }, :at(position))
+}
+
+// Returns how much louder the meter reads ten passes than one, at the file's own gain.
+fn rise_in_ten_passes(frames: Int, sounds: List<Sound>) -> F64 {
+  bed = Bed { kind: :wind, swell: Swell { low: -80.0, level: -80.0, high: -80.0 }, drift: 9.0 }
+  format = Format { frames, rate: 8000 }
+  sound = saved_sound(Scene { format, beds: [bed], sounds })
+  [one, ten] = [format, format.repeated(10)].map(whole => {
+    var position = -1
+    heard = loudness.measure(whole, () => {
+      position += 1
+      sound[position % frames]
+    })
+
+    heard.loudness(0.0) else panic("a beep is above the gate")
+  }) else panic("there are two")
+
+  ten - one
+}
+
+// These are README.md's figures. A beep that straddles a tenth of a second is in five of the
+// meter's blocks, and in a pass where it doesn't, it's in four.
+test "passes read differently from the loop if they fall differently on the meter's blocks" {
+  set_time_limit(120s)
+  lone = [beep(0.0, 240_760)]
+  expect rise_in_ten_passes(480_000, lone).abs() < 0.01
+  expect 0.8 < rise_in_ten_passes(480_080, lone) < 1.0
+
+  // These are just over the relative gate in the first pass, and just under it in the ten.
+  quiet = List.filled_by(30, second => beep(-25.25, 8000 * second + 16_760))
+  expect rise_in_ten_passes(480_080, [beep(0.0, 4400)] + quiet).is_near(13.0, 1.0)
+}
